@@ -1,0 +1,164 @@
+// The trail, and how a climber moves along it. The mountain's hidden trail and the player's own map
+// are both Trails, so they follow the same rules.
+import json { Json }
+
+pub const longest_march = 4
+pub const base_camp = 0
+
+pub type March = Int where 1 <= it <= longest_march
+pub type Camp = Size
+
+// A rope if it leads up, and a slide if it leads down.
+pub data Link is Json { from: Camp, to: Camp }
+
+pub fn Link.is_rope(self) -> Bool { @to > @from }
+
+// What happens to a climber whose march ends at a camp. They're carried to `next`, and on along any
+// chain of links, which takes `hops` of them and ends at `rest`. A quiet camp names itself in both.
+data Site { next: Camp, rest: Camp, hops: Size }
+
+pub type Trail { sites: List<Site> }
+  claim @sites.size >= 2
+  claim every site in @sites { site.next < @sites.size and site.rest < @sites.size }
+  // No chain loops, since each link leaves fewer hops to go.
+  claim every camp, site in @sites {
+    if site.next == camp {
+      site.rest == camp
+    } else {
+      site.rest == @sites[site.next].rest and site.hops > @sites[site.next].hops
+    }
+  }
+  // A chain is followed to its very end.
+  claim every site in @sites { @sites[site.rest].next == site.rest }
+  claim @sites[base_camp].next == base_camp and @sites[@sites.size - 1].next == @sites.size - 1
+
+// A trail with no slides or ropes.
+pub fn Trail.new(summit: Camp) -> Trail {
+  require summit > base_camp
+  claim result.summit() == summit
+  claim every camp in 0..=summit { result.is_quiet(camp) }
+
+  Trail { sites: List.filled_by(summit + 1, camp => Site { next: camp, rest: camp, hops: 0 }) }
+}
+
+pub fn Trail.summit(self) -> Camp { @sites.size - 1 }
+
+// Where the link that begins at this camp ends, or the camp itself if there's none.
+pub fn Trail.next(self, camp: Camp) -> Camp { @sites[camp].next }
+
+pub fn Trail.is_quiet(self, camp: Camp) -> Bool { @next(camp) == camp }
+
+// Where a climber whose march ends at this camp spends the night.
+pub fn Trail.rest(self, camp: Camp) -> Camp {
+  require camp <= @summit()
+  claim result <= @summit() and @is_quiet(result)
+  claim result == if @is_quiet(camp) { camp } else { @sites[@next(camp)].rest }
+
+  @sites[camp].rest
+}
+
+// The links, from the lowest start to the highest.
+pub fn Trail.links(self) -> List<Link> {
+  claim every link in result { link.from != link.to and link.to == @next(link.from) }
+
+  var links = List<Link>()
+  for from, site in @sites {
+    if site.next != from { links.push(Link { from, to: site.next }) }
+  }
+
+  links
+}
+
+// The links that carry a climber from this camp to where they rest, in order.
+pub fn Trail.chain(self, camp: Camp) -> List<Link> {
+  require camp <= @summit()
+  claim terminates
+  claim (result.last()?.to else camp) == @rest(camp)
+
+  var chain = List<Link>(), at = camp
+  while not @is_quiet(at) {
+    decreases @sites[at].hops
+
+    chain.push(Link { from: at, to: @next(at) })
+    at = @next(at)
+  }
+
+  chain
+}
+
+// Adds a link, unless it's off the trail, its camp already has one, or it would close a loop. None
+// can begin at base camp or the summit.
+pub fn Trail.add(edit self, link: Link) -> Bool {
+  spec is_on_trail = base_camp < link.from < old @summit() and link.to <= old @summit()
+  claim result == (is_on_trail and old @is_quiet(link.from) and old @rest(link.to) != link.from)
+  claim if result { @next(link.from) == link.to } else { identical(self, old self) }
+  claim @summit() == old @summit()
+  claim every camp in 0..=@summit() { camp == link.from or @next(camp) == old @next(camp) }
+
+  if link.from == base_camp or link.from >= @summit() or link.to > @summit() { return false }
+  end = @sites[link.to]
+  if not @is_quiet(link.from) or end.rest == link.from { return false }
+
+  // Every chain that used to stop where the link begins now goes on through it.
+  var sites = @sites.map(site => if site.rest == link.from {
+    Site { ..site, rest: end.rest, hops: site.hops + end.hops + 1 }
+  } else {
+    site
+  })
+
+  sites[link.from].next = link.to
+  @sites = sites
+  true
+}
+
+// The same trail, without the link that begins at this camp.
+pub fn Trail.without(self, camp: Camp) -> Trail {
+  claim result.summit() == @summit()
+
+  var trail = Trail(@summit())
+  for link in @links() {
+    if link.from == camp { continue }
+    if not trail.add(link) { panic("taking a link away can't make a loop") }
+  }
+
+  trail
+}
+
+// Where a march ends, before any link acts. Nobody marches past the summit.
+pub fn Trail.stop(self, camp: Camp, march: March) -> Camp { min(camp + march, @summit()) }
+
+// Where a climber who sets out from this camp is, after a day.
+pub fn Trail.after(self, camp: Camp, march: March) -> Camp {
+  claim result <= @summit()
+
+  // The camps that are only passed make no difference, and the summit is never left.
+  claim if camp + march >= @summit() { result == @summit() } else { result == @rest(camp + march) }
+
+  @rest(@stop(camp, march))
+}
+
+// The final camp of a climber who makes these marches.
+pub fn Trail.finish(self, marches: [March], from: Camp = base_camp) -> Camp {
+  claim if from <= @summit() { result <= @summit() }
+
+  march = marches.first() else return from
+  @finish(marches[1..], from: @after(from, march))
+}
+
+// One day of a climb, which marches from `start` to `stop` and spends the night at `rest`.
+pub data Day { start: Camp, stop: Camp, rest: Camp }
+
+// A climb from base camp, with a day for each march.
+pub fn Trail.days(self, marches: [March]) -> List<Day> {
+  claim result.size == marches.size
+  claim (result.last()?.rest else base_camp) == @finish(marches)
+
+  var days = List<Day>(), camp: Camp = base_camp
+  for march in marches {
+    day = Day { start: camp, stop: @stop(camp, march), rest: @after(camp, march) }
+    days.push(day)
+    camp = day.rest
+  }
+
+  days
+}
