@@ -5,6 +5,9 @@ import json { Json }
 pub const longest_march = 4
 pub const base_camp = 0
 
+// The most marches that a scout can be given.
+pub const longest_list = 12
+
 pub type March = Int where 1 <= it <= longest_march
 pub type Camp = Size
 
@@ -143,6 +146,16 @@ pub fn Trail.finish(self, marches: [March], from: Camp = base_camp) -> Camp {
 
   march = marches.first() else return from
   @finish(marches[1..], from: @after(from, march))
+}
+
+// Whether every camp leaves a climber in the same place on both trails. A chain acts like a single
+// link to its end.
+pub fn Trail.acts_like(self, other: Trail) -> Bool {
+  claim result
+    == (@summit() == other.summit()
+      and every camp in 0..=@summit() { @rest(camp) == other.rest(camp) })
+
+  @sites.map(site => site.rest) == other.sites.map(site => site.rest)
 }
 
 // One day of a climb, which marches from `start` to `stop` and spends the night at `rest`.
