@@ -1,0 +1,130 @@
+// One attempt at a mountain. The page sees the hidden trail only through this file.
+import json { Json }
+
+import ./mountain { Mountain, MountainId }
+import ./trail { Camp, Link, March, Trail, longest_list }
+
+pub type Move = scout(List<March>) | draw(Link) | erase(Camp) | climb(List<March>)
+pub Move is Json
+
+pub data Postcard { marches: List<March>, camp: Camp }
+
+pub type Game {
+  mountain: Mountain,
+  pub readonly postcards: List<Postcard> = [],
+  // The slides and ropes that the player has drawn, rightly or wrongly.
+  pub readonly map: Trail,
+  last_climb: List<March>? = none,
+}
+  claim every postcard in @postcards { postcard.camp == @mountain.trail.finish(postcard.marches) }
+  claim @postcards.size <= @mountain.id.grade.scouts
+  claim if @last_climb is some(marches) { marches.size <= @mountain.deadline }
+  claim @map.summit() == @mountain.trail.summit()
+
+pub fn Game.new(mountain: Mountain) -> Game {
+  Game { map: Trail(mountain.trail.summit()), mountain }
+}
+
+// The game after these moves, leaving out any that are refused.
+pub fn Game.replay(mountain: Mountain, moves: [Move]) -> Game {
+  var game = Game(mountain)
+  for move in moves { _ = game.play(move) }
+  game
+}
+
+pub fn Game.id(self) -> MountainId { @mountain.id }
+pub fn Game.deadline(self) -> Size { @mountain.deadline }
+pub fn Game.par(self) -> Size { @mountain.par }
+pub fn Game.scouts_left(self) -> Size { @mountain.id.grade.scouts - @postcards.size }
+pub fn Game.is_over(self) -> Bool { @last_climb is not none }
+
+pub fn Game.can_scout(self, marches: [March]) -> Bool {
+  claim result
+    == (@last_climb is none
+      and @postcards.size < @mountain.id.grade.scouts
+      and 1 <= marches.size <= longest_list)
+
+  not @is_over() and @scouts_left() > 0 and 1 <= marches.size <= longest_list
+}
+
+pub fn Game.can_climb(self, marches: [March]) -> Bool {
+  // However the scouting has gone, the best route is still open to the last climber.
+  claim if @last_climb is none and marches == @mountain.best { result }
+
+  not @is_over() and 1 <= marches.size <= @deadline()
+}
+
+// Returns false if the move isn't allowed.
+pub fn Game.play(edit self, move: Move) -> Bool {
+  claim identical(@mountain, old @mountain)
+  claim if not result { identical(self, old self) }
+  claim if old @is_over() { not result }
+  claim if move is :scout(marches) { result == old @can_scout(marches) }
+  claim if move is :climb(marches) { result == old @can_climb(marches) }
+
+  // A scout sends just one postcard, and no postcard is ever lost.
+  claim @postcards
+    == if result and move is :scout(marches) {
+      old @postcards + [Postcard { marches, camp: @mountain.trail.finish(marches) }]
+    } else {
+      old @postcards
+    }
+
+  claim @last_climb == if result and move is :climb(marches) { marches } else { old @last_climb }
+
+  if @is_over() { return false }
+
+  match move {
+    :scout(marches) => {
+      if not @can_scout(marches) { return false }
+      @postcards.push(Postcard { marches, camp: @mountain.trail.finish(marches) })
+    }
+    :draw(link) => {
+      var map = @map.without(link.from)
+      if not map.add(link) { return false }
+      @map = map
+    }
+    :erase(camp) => @map = @map.without(camp)
+    :climb(marches) => {
+      if not @can_climb(marches) { return false }
+      @last_climb = marches
+    }
+  }
+
+  true
+}
+
+// What the player learns when the cloud lifts.
+pub data Ending {
+  trail: Trail,
+  best: List<March>,
+  marches: List<March>,
+  has_summited: Bool,
+  is_mapped: Bool,
+  is_up_to_par: Bool,
+}
+
+pub fn Game.ending(self) -> Ending? {
+  // The trail is given out only once the last climber has gone.
+  claim (result is none) == (@last_climb is none)
+  claim if result is some(ending) and @last_climb is some(marches) {
+    ending.has_summited == (@mountain.trail.finish(marches) == @mountain.trail.summit())
+      and if ending.has_summited { marches.size == @mountain.deadline }
+  }
+
+  marches = try @last_climb
+  trail = @mountain.trail
+  is_mapped = @map.acts_like(trail)
+  Ending {
+    trail,
+    best: @mountain.best,
+    marches,
+    has_summited: trail.finish(marches) == trail.summit(),
+    is_mapped,
+    is_up_to_par: is_mapped and @postcards.size <= @par(),
+  }
+}
+
+pub fn Ending.stars(self) -> Int {
+  [@has_summited, @is_mapped, @is_up_to_par].count(is_earned => is_earned)
+}

@@ -1,0 +1,51 @@
+// Hill 1 has a rope from 2 to 9 and a slide from 13 to 6. Its deadline is 3, and its par is 7.
+fn hill_after(moves: [Move]) -> Game {
+  Game.replay(Mountain.deal(MountainId { grade: :hill, number: 1 }), moves)
+}
+
+fn draw(from: Camp, to: Camp) -> Move { :draw(Link { from, to }) }
+
+test "a postcard names the final camp, whatever the map says" {
+  game = hill_after([draw(3, 12), :scout([1, 1, 1]), :scout([2, 4]), :scout([3])])
+  expect game.postcards.map(postcard => postcard.camp) == [10, 6, 3]
+  expect game.scouts_left() == 7 and game.ending() is none
+}
+
+test "scouts run out, but the last climber can still go" {
+  var game = hill_after(List.filled(10, Move.scout([1])))
+  expect not game.play(:scout([1]))
+  expect game.play(:climb([2, 3, 4])) and game.ending()?.has_summited == true
+}
+
+test "a list that's empty or too long is refused" {
+  var game = hill_after([])
+  expect not game.play(:scout([])) and not game.play(:scout(List.filled(13, March(1))))
+  expect not game.play(:climb([])) and not game.play(:climb([4, 4, 4, 4]))
+  expect game.play(:scout(List.filled(12, March(1))))
+}
+
+test "drawing from a camp again moves its link, unless that would loop" {
+  var game = hill_after([draw(2, 8), draw(2, 9), draw(10, 2)])
+  expect not game.play(draw(2, 10))
+  expect game.map.links() == [Link { from: 2, to: 9 }, Link { from: 10, to: 2 }]
+  expect game.play(:erase(2)) and game.map.links() == [Link { from: 10, to: 2 }]
+}
+
+test "there's a star for the summit, one for a true map, and one for mapping it within par" {
+  true_map: List<Move> = [draw(2, 9), draw(13, 6)]
+  win: List<Move> = [:climb([2, 2, 3])]
+  lose: List<Move> = [:climb([2, 4, 4])]
+  expect hill_after(lose).ending()?.stars() == 0
+  expect hill_after([draw(2, 9)] + win).ending()?.stars() == 1
+  expect hill_after(true_map + [draw(5, 1)] + win).ending()?.stars() == 1
+  expect hill_after(List.filled(8, Move.scout([1])) + true_map + win).ending()?.stars() == 2
+  expect hill_after(List.filled(7, Move.scout([1])) + true_map + win).ending()?.stars() == 3
+  expect hill_after(true_map + lose).ending()?.stars() == 2
+}
+
+test "any moves can be replayed, and none counts after the last climb" (moves: List<Move>) {
+  _ = hill_after(moves).ending()
+  game = hill_after([Move.climb([1])] + moves)
+  expect game.postcards.is_empty() and game.map.links().is_empty()
+  expect game.ending()?.marches == [1]
+}
