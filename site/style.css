@@ -33,11 +33,46 @@
   --far: #cf93a8; --near: #97709d; --snow: #ffeee8; --rock: #6b5c8e; --turf: #413a66; --pines: #211f42;
 }
 
-.game { height: 100dvh; color: var(--ink) }
+.page { display: grid; height: 100dvh; background: var(--desk); color: var(--ink) }
+.game { display: grid; grid-template: minmax(0, 1fr) / minmax(0, 1fr) 26rem; min-height: 0 }
+h2 { margin: 0; font: 700 1.25rem var(--font-heading) }
 
 .stage {
   position: relative;
-  height: 100%;
   overflow: hidden;
   background: linear-gradient(var(--sky-top), var(--sky-low) 72%);
+}
+
+.desk { display: grid; gap: 1.4rem; align-content: start; padding: 1rem 1.25rem; overflow: hidden auto }
+
+/* The signpost stands in the sky, on either side of the peak. */
+.signpost {
+  position: absolute;
+  inset: 1rem 1.25rem auto;
+  display: flex;
+  justify-content: space-between;
+  align-items: start;
+  gap: 1rem;
+  pointer-events: none;
+}
+
+.signpost hgroup { max-width: 42% }
+.signpost h1 { font-size: clamp(1.4rem, 2.5vw, 2.3rem); line-height: 1.1 }
+.signpost p { color: inherit }
+
+.facts { display: flex; gap: 0.5rem; margin: 0 }
+.facts div { padding: 0.4rem 0.8rem; border-radius: var(--radius); background: #fffdf7cc; text-align: center }
+.facts dt { color: inherit; font-size: 0.75rem; white-space: nowrap }
+.facts dd { margin: 0; font: 700 1.4rem var(--font-heading); white-space: nowrap }
+
+@media (max-width: 56rem) {
+  .page { height: auto; min-height: 100dvh }
+  .game { display: block }
+  .desk { padding: 0.75rem; overflow: clip }
+  .stage > svg { height: auto; max-height: 75dvh }
+  .signpost { position: static; padding: 0.6rem 0.75rem 0; gap: 0.5rem }
+  .signpost hgroup { max-width: none }
+  .signpost p { font-size: 0.85rem }
+  .facts div { padding: 0.25rem 0.5rem }
+  .facts dd { font-size: 1.1rem }
 }

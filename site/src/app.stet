@@ -1,8 +1,37 @@
+import widgets/toasts
+import widgets/tooltips
+
 import ./picture { Picture }
+import ./planner { Planner }
 import ./play
+import ./postcards { Postcards }
+import ./words
 
 view Page() {
-  <main class="game light grade-{play.id.grade.name}">
-    <section class="stage"><Picture/></section>
-  </main>
+  <div class="page light grade-{play.id.grade.name}">
+    <main class="game">
+      <section class="stage"><Signpost/><Picture/></section>
+      <div class="desk"><Planner/><Postcards/></div>
+    </main>
+    <toasts.ToastList/>
+    <tooltips.Tooltips/>
+  </div>
+}
+
+// The mountain's name, and all that's known of it before anyone has climbed.
+view Signpost() {
+  live grade = play.id.grade
+
+  <div class="signpost">
+    <hgroup>
+      <h1>{words.mountain_name(play.id)}</h1>
+      <p>
+        "{@grade.title} no. {play.id.number} hides {@grade.ropes.with_noun("rope", "ropes")} and {@grade.slides.with_noun("slide", "slides")}."
+      </p>
+    </hgroup>
+    <dl class="facts">
+      <div><dt>"Deadline"</dt><dd>"{play.game.deadline()} days"</dd></div>
+      <div><dt>"Scouts left"</dt><dd>"{play.game.scouts_left()}"</dd></div>
+    </dl>
+  </div>
 }

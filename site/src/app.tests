@@ -1,4 +1,6 @@
-import test_tabs { css, open_tab }
+import test_tabs { css, open_tab, role }
+
+import ./steps { camps, plan, scout, write }
 
 with test_tabs
 
@@ -6,4 +8,82 @@ test "the first mountain has camps 0 to 14, under cloud" {
   tab = open_tab("/")
   expect tab.texts(css(".camp-number")) == List.filled_by(15, camp => "{camp}")
   expect tab.count(css(".cloud")) == 1 and tab.count(css(".cloud.lifted")) == 0
+  expect tab.is_visible("Hill no. 1 hides 1 rope and 1 slide.")
+  expect tab.texts(css(".facts dd")) == ["3 days", "10"]
+  expect tab.is_disabled("Send Ada to scout")
+}
+
+test "marches are written with the buttons or the camps, and drawn on the mountain" {
+  tab = open_tab("/")
+  expect camps(tab, ".in-reach") == ["1", "2", "3", "4"]
+  tab.click("March 2")
+  tab.click("Camp 5")
+  tab.press_in("Camp 9", "enter")
+  expect plan(tab) == ["2", "3", "4"]
+  expect tab.is_visible("By your map, day 3 ends at camp 9.")
+  expect camps(tab, ".on-route") == ["2", "5", "9"]
+  expect tab.texts(css(".day")) == ["day 1", "day 2", "day 3"]
+  expect camps(tab, ".in-reach") == ["10", "11", "12", "13"]
+
+  tab.click("Take one off")
+  expect plan(tab) == ["2", "3"]
+  tab.click("Clear")
+  expect plan(tab).is_empty() and camps(tab, ".on-route").is_empty()
+}
+
+test "a camp that's out of reach adds no march, and the page says why" {
+  tab = open_tab("/")
+  write(tab, [3])
+  tab.click(each("Camp 2", "Camp 3", "Camp 8"))
+  expect plan(tab) == ["3"]
+  expect tab.is_visible("A march goes 1 to 4 camps up, and your list has got to camp 3.")
+}
+
+test "a list holds twelve marches" {
+  tab = open_tab("/")
+  write(tab, List.filled(12, 1))
+  tab.click("Camp 13")
+  expect plan(tab).size == 12 and tab.is_disabled("March 1")
+}
+
+test "a march can be moved to another day" {
+  tab = open_tab("/")
+  write(tab, [1, 4])
+  tab.drag("Move march of 4", "Move march of 1")
+  expect plan(tab) == ["4", "1"] and camps(tab, ".on-route") == ["4", "5"]
+}
+
+test "each scout sends one postcard, from the final camp" {
+  tab = open_tab("/")
+  scout(tab, [1, 1, 1])
+  scout(tab, [2, 4])
+  scout(tab, [2, 3, 4])
+  expect tab.texts(css(".greeting"))
+    == ["Cleo, from the summit", "Bo, from camp 6", "Ada, from camp 10"]
+  expect tab.texts(css(".marches b")) == ["2", "3", "4", "2", "4", "1", "1", "1"]
+  expect tab.texts(css(".facts dd")) == ["3 days", "7"]
+  expect plan(tab).is_empty()
+}
+
+test "a postcard shows its route when it's chosen, and its marches can be reused" {
+  tab = open_tab("/")
+  scout(tab, [1, 1, 1])
+  scout(tab, [4])
+  write(tab, [3, 3])
+  tab.click("Ada, from camp 10")
+  expect camps(tab, ".on-route") == ["1", "2", "3"] and camps(tab, ":has(.envelope)") == ["10"]
+  tab.click("Ada, from camp 10")
+  expect camps(tab, ".on-route") == ["3", "6"] and tab.count(css(".envelope")) == 0
+  tab.click("Reuse Ada's marches")
+  expect plan(tab) == ["1", "1", "1"]
+}
+
+test "a double click sends one scout, and the tenth is the last" {
+  tab = open_tab("/")
+  write(tab, [1])
+  tab.double_click("Send Ada to scout")
+  expect tab.count(css(".postcard")) == 1
+  for _ in 0..9 { scout(tab, [1]) }
+  write(tab, [1])
+  expect tab.is_disabled("No scouts left")
 }

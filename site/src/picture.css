@@ -1,5 +1,4 @@
 .picture { display: block; width: 100%; height: 100%; user-select: none }
-text { text-anchor: middle; dominant-baseline: central }
 
 .trail-bed { fill: none; stroke: var(--paper); stroke-width: 10; opacity: 0.7 }
 
@@ -11,7 +10,4 @@ text { text-anchor: middle; dominant-baseline: central }
   stroke-linecap: round;
 }
 
-.disc { fill: var(--paper); stroke: #56628a; stroke-width: 2 }
-.camp-number { fill: var(--ink); font: 700 20px var(--font-sans) }
-.terminus .disc { fill: var(--ink); stroke: var(--paper) }
-.terminus .camp-number { fill: var(--paper) }
+.route { fill: none; stroke: var(--route); stroke-width: 7; stroke-linecap: round }

@@ -1,8 +1,9 @@
 // The picture of the mountain, with the trail and its camps.
-import ./layout { camp_point }
+import ./camps { CampButton }
+import ./layout
 import ./play
 import ./scenery
-import ./trail { Camp, base_camp }
+import ./trail { base_camp }
 
 pub view Picture() {
   live grade = play.id.grade
@@ -18,17 +19,9 @@ pub view Picture() {
     <scenery.Cloud is_lifted={play.game.is_over()}/>
     <path class="trail-bed" d={@trail}/>
     <path class="trail" d={@trail}/>
-    for camp in 0..=@grade.summit() { <CampMarker camp={camp}/> }
+    for index, day in play.shown_days key index {
+      <path class="route" d={layout.trail_path(@grade, day.start, day.stop)}/>
+    }
+    for camp in 0..=@grade.summit() { <CampButton camp={camp}/> }
   </svg>
-}
-
-view CampMarker(camp: Camp) {
-  <g
-    class="camp"
-    class.terminus={camp == base_camp or camp == play.id.grade.summit()}
-    transform="translate({camp_point(play.id.grade, camp).svg()})"
-  >
-    <circle class="disc" r="20"/>
-    <text class="camp-number">"{camp}"</text>
-  </g>
 }

@@ -1,0 +1,77 @@
+// The list of marches, and the buttons that write it and send it up the mountain.
+import icons { Icon }
+import extra/sortable { Sortable }
+
+import ./play
+import ./trail { longest_march }
+import ./words
+
+pub view Planner() {
+  <section class="planner" aria-label="The list of marches">
+    <header>
+      <h2>"Daily marches"</h2>
+      <button
+        class="ghost small"
+        disabled={play.steps.is_empty()}
+        on.click={play.remove_last_march()}
+      >
+        <Icon name={icons.delete}/>"Take one off"
+      </button>
+      <button class="ghost small" disabled={play.steps.is_empty()} on.click={play.set_plan([])}>
+        "Clear"
+      </button>
+    </header>
+    <div class="march-buttons">
+      for march in 1..=longest_march {
+        <button
+          aria-label="March {march}"
+          disabled={not play.has_room}
+          on.click={play.add_march(march)}
+        >
+          "+{march}"
+        </button>
+      }
+    </div>
+    <div class="itinerary">
+      if play.steps.is_empty() {
+        <p>"Press a number, or a camp on the mountain, for each day's march."</p>
+      } else {
+        <Steps/>
+      }
+    </div>
+    <p class="forecast">{forecast()}</p>
+    <div class="send"><ScoutButton/></div>
+  </section>
+}
+
+view Steps() {
+  <Sortable
+    items={play.steps}
+    id={step => step.id}
+    name={step => "march of {step.march}"}
+    label="Marches"
+    flow={:across}
+    on.move={play.move_step(value)}
+  >
+    view row(step) { <b class="march">"{step.march}"</b> }
+  </Sortable>
+}
+
+fn forecast() -> Text {
+  if play.plan.is_empty() { return "Every climber starts from base camp." }
+  "By your map, day {play.plan.size} ends at {words.place(play.plan_end, play.summit)}."
+}
+
+view ScoutButton() {
+  <button
+    class="primary"
+    disabled={not play.game.can_scout(play.plan)}
+    on.click={play.send_scout()}
+  >
+    if play.game.scouts_left() == 0 {
+      "No scouts left"
+    } else {
+      <Icon name={icons.footprints}/>"Send {words.scout_name(play.game.postcards.size)} to scout"
+    }
+  </button>
+}

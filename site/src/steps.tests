@@ -1,0 +1,19 @@
+// Steps that the page tests share. Unless a test says otherwise it's on Hill 1, which has a rope
+// from 2 to 9 and a slide from 13 to 6, a deadline of 3 days, 10 scouts and a par of 7.
+import test_tabs { BrowserTab, css }
+
+pub fn write(tab: BrowserTab, marches: [Int]) {
+  for march in marches { tab.click("March {march}") }
+}
+
+pub fn scout(tab: BrowserTab, marches: [Int]) {
+  write(tab, marches)
+  tab.click(css(".send .primary"))
+}
+
+pub fn plan(tab: BrowserTab) -> List<Text> { tab.texts(css(".march")) }
+
+// The numbers of the camps that match a selector.
+pub fn camps(tab: BrowserTab, selector: Str) -> List<Text> {
+  tab.texts(css(".camp{selector} .camp-number"))
+}
