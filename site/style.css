@@ -9,6 +9,7 @@
   --desk: #f3ecdd;
   --route: #2a4fb0;
   --rope: #a86200;
+  --fits: #1d6b3a;
   --slide: #c22f45;
 }
 
@@ -39,11 +40,13 @@ h2 { margin: 0; font: 700 1.25rem var(--font-heading) }
 
 .stage {
   position: relative;
+  display: grid;
+  grid-template: minmax(0, 1fr) auto / minmax(0, 1fr);
   overflow: hidden;
   background: linear-gradient(var(--sky-top), var(--sky-low) 72%);
 }
 
-.desk { display: grid; gap: 1.4rem; align-content: start; padding: 1rem 1.25rem; overflow: hidden auto }
+.desk { display: grid; gap: 1.1rem; align-content: start; padding: 1rem 1.25rem; overflow: hidden auto }
 
 /* The signpost stands in the sky, on either side of the peak. */
 .signpost {
@@ -69,7 +72,8 @@ h2 { margin: 0; font: 700 1.25rem var(--font-heading) }
   .page { height: auto; min-height: 100dvh }
   .game { display: block }
   .desk { padding: 0.75rem; overflow: clip }
-  .stage > svg { height: auto; max-height: 75dvh }
+  .stage { display: block }
+  .stage > svg.picture { height: auto; max-height: 75dvh }
   .signpost { position: static; padding: 0.6rem 0.75rem 0; gap: 0.5rem }
   .signpost hgroup { max-width: none }
   .signpost p { font-size: 0.85rem }

@@ -1,6 +1,7 @@
 import widgets/toasts
 import widgets/tooltips
 
+import ./notes { AdviceStrip, MapNotes }
 import ./picture { Picture }
 import ./planner { Planner }
 import ./play
@@ -10,8 +11,8 @@ import ./words
 view Page() {
   <div class="page light grade-{play.id.grade.name}">
     <main class="game">
-      <section class="stage"><Signpost/><Picture/></section>
-      <div class="desk"><Planner/><Postcards/></div>
+      <section class="stage"><Signpost/><Picture/><AdviceStrip/></section>
+      <div class="desk"><Planner/><MapNotes/><Postcards/></div>
     </main>
     <toasts.ToastList/>
     <tooltips.Tooltips/>

@@ -12,6 +12,21 @@ text { text-anchor: middle; dominant-baseline: central }
 .in-reach:hover .reach { fill-opacity: 0.45 }
 .camp:focus-visible .reach { stroke: var(--ink); stroke-width: 3 }
 
+.drawing .reach { fill: var(--rope) }
+.anchor .reach { fill-opacity: 0.9 }
+
+.checked .disc { fill: #d9f2dc }
+.suspect .disc { fill: #ffe9a3 }
+.rope-foot .disc { fill: var(--rope) }
+.slide-top .disc { fill: var(--slide) }
+.rope-foot .camp-number, .slide-top .camp-number { fill: #fff }
+
+.verdict circle { stroke: var(--paper); stroke-width: 1.5 }
+.checked .verdict circle { fill: var(--fits) }
+.suspect .verdict circle { fill: var(--ink) }
+.verdict path { fill: none; stroke: #fff; stroke-width: 2.5; stroke-linecap: round }
+.verdict text { fill: #ffe9a3; font: 700 15px var(--font-sans) }
+
 .day {
   fill: var(--route);
   font: 700 16px var(--font-sans);
@@ -36,5 +51,6 @@ text { text-anchor: middle; dominant-baseline: central }
   .disc { r: 25px }
   .reach { r: 35px }
   .camp-number { font-size: 27px }
+  .verdict { scale: 1.25 }
   .day { font-size: 21px; translate: 0 6px }
 }

@@ -1,28 +1,45 @@
 // A camp on the mountain, which is also a button.
+import ./evidence { Verdict }
 import ./layout { camp_point }
+import ./pencil
 import ./play
 import ./trail { Camp, base_camp }
 
 pub view CampButton(camp: Camp) {
-  live is_in_reach = play.has_room and play.march_to(camp) is not none
+  live is_in_reach = pencil.is_out or (play.has_room and play.march_to(camp) is not none)
+  live verdict = play.verdicts[camp]
   live days = days_ending_at(camp)
 
+  fn choose() {
+    if pencil.is_out { pencil.pick(camp) } else { play.choose_camp(camp) }
+  }
+
   <g
-    class="camp"
+    class="camp {@verdict.name}"
+    class.drawing={pencil.is_out}
+    class.anchor={pencil.state == :picking_end(camp)}
     class.terminus={camp == base_camp or camp == play.summit}
+    class.rope-foot={play.known_trail.next(camp) > camp}
+    class.slide-top={play.known_trail.next(camp) < camp}
     class.in-reach={@is_in_reach}
     class.on-route={not @days.is_empty()}
     transform="translate({camp_point(play.id.grade, camp).svg()})"
     role="button"
     aria-label="Camp {camp}"
+    aria-description={if @verdict != :untried { @verdict.name }}
     tabindex={if @is_in_reach { 0 } else { -1 }}
-    on.click={play.choose_camp(camp)}
-    on.keydown.enter={play.choose_camp(camp)}
-    on.keydown.space.prevent={play.choose_camp(camp)}
+    on.click={choose()}
+    on.keydown.enter={choose()}
+    on.keydown.space.prevent={choose()}
+    on.pointerenter={pencil.hover(camp)}
+    on.pointerleave={pencil.hover(none)}
+    on.pointerdown={if event.button == 0 { pencil.press(camp) }}
+    on.pointerup={pencil.release(camp)}
   >
     <circle class="reach" r="30"/>
     <circle class="disc" r="20"/>
     <text class="camp-number">"{camp}"</text>
+    <Badge verdict={@verdict}/>
     if not @days.is_empty() { <text class="day" y="34">"day {@days.join(", ")}"</text> }
     if play.selected_postcard?.camp == camp { <Envelope/> }
   </g>
@@ -36,6 +53,14 @@ fn days_ending_at(camp: Camp) -> List<Text> {
   }
 
   numbers
+}
+
+view Badge(verdict: Verdict) {
+  if verdict == :untried { return }
+  <g class="verdict" transform="translate(19 -17)">
+    <circle r="10"/>
+    if verdict == :checked { <path d="M -4.5 0 l 3 3.5 l 6 -7"/> } else { <text>"?"</text> }
+  </g>
 }
 
 // Marks the camp that the chosen postcard came from.

@@ -1,6 +1,6 @@
 // Where the camps are in the picture, and the curves between them.
 import ./mountain { Grade }
-import ./trail { Camp }
+import ./trail { Camp, Link }
 
 pub const width = 760.0
 pub const height = 800.0
@@ -26,6 +26,15 @@ pub data Curve { start: Point, first_pull: Point, second_pull: Point, end: Point
 
 pub fn Curve.svg(self) -> Text {
   "M {@start.svg()} C {@first_pull.svg()} {@second_pull.svg()} {@end.svg()}"
+}
+
+// The point that's this far along the curve, from 0 to 1.
+pub fn Curve.at(self, along: F64) -> Point {
+  left = 1.0 - along
+  @start.times(left * left * left)
+    .plus(@first_pull.times(3.0 * left * left * along))
+    .plus(@second_pull.times(3.0 * left * along * along))
+    .plus(@end.times(along * along * along))
 }
 
 // The trail goes right along the lowest row, left along the next, and so on to the summit.
@@ -70,4 +79,53 @@ fn heading(grade: Grade, camp: Camp) -> Point {
 // A path along the trail, from a camp to a higher one.
 pub fn trail_path(grade: Grade, from: Camp, to: Camp) -> Text {
   List.filled_by(to - from, index => stretch(grade, from + index).svg()).join(" ")
+}
+
+// A link's curve is pulled to one side at each end, by pulls that reach this far along it.
+data Bend { first_bow: F64, second_bow: F64, reach: F64 }
+
+const bends: List<Bend> = all_bends()
+const ample_clearance = 32.0
+
+// Plain arcs come before curves that wind.
+fn all_bends() -> List<Bend> {
+  bows = [20.0, -20.0, 45.0, -45.0, 70.0, -70.0, 105.0, -105.0]
+  var all = bows.map(bow => Bend { first_bow: bow, second_bow: bow, reach: 0.2 })
+  for reach in [0.2, 0.55, 0.9] {
+    for first_bow in bows {
+      for second_bow in bows { all.push(Bend { first_bow, second_bow, reach }) }
+    }
+  }
+
+  all
+}
+
+// A link bends just enough to miss the other camps, so that it doesn't seem to stop at one.
+pub fn link_curve(grade: Grade, link: Link) -> Curve {
+  camps = List.filled_by(grade.summit() + 1, camp => camp_point(grade, camp))
+  (start, end) = (camps[link.from], camps[link.to])
+  others = camps.filter(at => at != start and at != end)
+  curves = bends.map(bend => bent(start, end, bend))
+  curves.min_by(curve => -clearance(curve, others)) else panic("there's always a bend")
+}
+
+fn bent(start: Point, end: Point, bend: Bend) -> Curve {
+  span = end.minus(start)
+  aside = point(span.y, -span.x).times(1.0 / span.length())
+  Curve {
+    start,
+    first_pull: start.plus(span.times(bend.reach)).plus(aside.times(bend.first_bow)),
+    second_pull: end.minus(span.times(bend.reach)).plus(aside.times(bend.second_bow)),
+    end,
+  }
+}
+
+fn clearance(curve: Curve, camps: [Point]) -> F64 {
+  var nearest = ample_clearance
+  for step in 1..24 {
+    at = curve.at(F64(step) / 24.0)
+    for camp in camps { nearest = min(nearest, camp.minus(at).length()) }
+  }
+
+  nearest
 }

@@ -1,6 +1,8 @@
 // The picture of the mountain, with the trail and its camps.
 import ./camps { CampButton }
 import ./layout
+import ./links { LinkDrawing }
+import ./pencil
 import ./play
 import ./scenery
 import ./trail { base_camp }
@@ -14,6 +16,9 @@ pub view Picture() {
     viewBox="0 0 {layout.width} {layout.height}"
     role="group"
     aria-label="The mountain"
+    on.pointerup={pencil.release(none)}
+    on.pointerleave={pencil.release(none)}
+    on.pointercancel={pencil.release(none)}
   >
     <scenery.Landscape id={play.id}/>
     <scenery.Cloud is_lifted={play.game.is_over()}/>
@@ -22,6 +27,8 @@ pub view Picture() {
     for index, day in play.shown_days key index {
       <path class="route" d={layout.trail_path(@grade, day.start, day.stop)}/>
     }
+    for link in play.game.map.links() key link.from { <LinkDrawing link={link} look={:guess}/> }
+    if pencil.preview is some(link) { <LinkDrawing link={link} look={:preview}/> }
     for camp in 0..=@grade.summit() { <CampButton camp={camp}/> }
   </svg>
 }

@@ -30,7 +30,7 @@ h2 { margin: 0 auto 0 0 }
 .march { display: block; color: #fff; font-size: 1.1rem; text-align: center }
 
 /* Twelve marches fit on one line, since each chip is its own handle. */
-.itinerary :global(.sortable) { gap: 3px; flex-wrap: nowrap; margin: 0 }
+.itinerary :global(.sortable) { gap: 3px; flex-wrap: nowrap; min-height: 0; margin: 0 }
 
 .itinerary :global(.sortable-row) {
   position: relative;

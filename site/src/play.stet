@@ -2,6 +2,7 @@
 import extra/sortable
 import widgets/toasts
 
+import ./evidence
 import ./game { Game, Move }
 import ./mountain { Mountain, MountainId }
 import ./trail { Camp, March, longest_list, longest_march }
@@ -29,9 +30,11 @@ pub live selected_postcard = if @selected is some(index) {
   none
 }
 
+pub live known_trail = @game.map
+pub live verdicts = evidence.verdicts(@game.map, @game.postcards)
 pub live shown_days = @game.map.days(@selected_postcard?.marches else @plan)
 
-fn make(move: Move) -> Bool { @game.play(move) }
+pub fn make(move: Move) -> Bool { @game.play(move) }
 
 pub fn add_march(march: March) {
   if not @has_room {

@@ -40,6 +40,9 @@ q { color: var(--muted-foreground); font: italic 0.9rem var(--font-heading) }
   text-align: center;
 }
 
+.comparison { margin: 0; padding: 0 0.4rem; border-radius: 3px; background: #ffe9a3; font-size: 0.8rem; font-weight: 600 }
+.comparison.fits { background: #d9f2dc; color: var(--fits) }
+
 @media (prefers-reduced-motion: no-preference) {
   .postcard:first-child { animation: arrive 0.6s cubic-bezier(0.2, 0.9, 0.3, 1) }
 }

@@ -42,6 +42,7 @@ view Card(index: Size, postcard: Postcard) {
         <span class="sr-only">"Marches: "</span>
         for day, march in postcard.marches key day { <b>"{march}"</b>" " }
       </p>
+      <Comparison postcard={postcard}/>
     </div>
     <button
       class="ghost icon small reuse"
@@ -52,6 +53,18 @@ view Card(index: Size, postcard: Postcard) {
       <Icon name={icons.repeat}/>
     </button>
   </li>
+}
+
+view Comparison(postcard: Postcard) {
+  live gap = postcard.camp - play.game.map.finish(postcard.marches)
+
+  <p class="comparison" class.fits={@gap == 0}>
+    if @gap == 0 {
+      "Fits your map"
+    } else {
+      "{@gap.abs()} {if @gap > 0 { "higher" } else { "lower" }} than your map says"
+    }
+  </p>
 }
 
 // The picture on a postcard. The higher the camp, the more of the peak shows above the cloud.

@@ -17,3 +17,11 @@ pub fn plan(tab: BrowserTab) -> List<Text> { tab.texts(css(".march")) }
 pub fn camps(tab: BrowserTab, selector: Str) -> List<Text> {
   tab.texts(css(".camp{selector} .camp-number"))
 }
+
+pub fn draw(tab: BrowserTab, from: Int, to: Int) {
+  tab.click("Draw a rope or slide")
+  tab.click("Camp {from}")
+  tab.click("Camp {to}")
+}
+
+pub fn advice(tab: BrowserTab) -> Text { tab.texts(css(".advice")).join("") }

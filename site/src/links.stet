@@ -1,0 +1,35 @@
+// The drawings of ropes and slides.
+import ./layout { Curve }
+import ./play
+import ./trail { Link }
+
+pub type Look = guess | preview | real | mistaken
+
+pub view LinkDrawing(link: Link, look: Look) {
+  live curve = layout.link_curve(play.id.grade, link)
+
+  <g
+    class="span {look.name}"
+    class.rope={link.is_rope()}
+    class.slide={not link.is_rope()}
+    role="img"
+    aria-label={describe(link)}
+  >
+    <path class="edge" d={@curve.svg()}/>
+    <path class="body" d={@curve.svg()}/>
+    <path class="grain" d={@curve.svg()}/>
+    <path class="arrow" d="M 11 0 L -11 -12 L -6 0 L -11 12 Z" transform={arrow_placement(@curve)}/>
+  </g>
+}
+
+pub fn describe(link: Link) -> Text {
+  "{if link.is_rope() { "rope" } else { "slide" }} from {link.from} to {link.to}"
+}
+
+// The arrowhead stops just short of the camp that it points to.
+fn arrow_placement(curve: Curve) -> Text {
+  var along = 1.0
+  while along > 0.5 and curve.at(along).minus(curve.end).length() < 36.0 { along -= 0.01 }
+  heading = curve.end.minus(curve.at(along - 0.02))
+  "translate({curve.at(along).svg()}) rotate({heading.y.atan2(heading.x).to_degrees().to_fixed(0)})"
+}

@@ -1,0 +1,81 @@
+// Page tests for drawing on the map, and for what the postcards say about it.
+import test_tabs { css, open_tab, role }
+
+import ./app
+import ./steps { advice, camps, draw, plan, scout, write }
+
+with test_tabs
+
+test "comparing postcards narrows down a rope, and drawing it makes them all fit" {
+  tab = open_tab("/")
+  scout(tab, [1, 1, 1])
+  expect camps(tab, ".suspect") == ["1", "2", "3"]
+  expect advice(tab).starts_with("Ada wrote from camp 10, but your map says camp 3.")
+  scout(tab, [1, 2])
+  expect camps(tab, ".suspect") == ["2"] and camps(tab, ".checked") == ["1", "3"]
+  expect tab.texts(css(".comparison")) == ["Fits your map", "7 higher than your map says"]
+
+  draw(tab, 2, 12)
+  expect tab.texts(css(".comparison")) == ["Fits your map", "3 lower than your map says"]
+  draw(tab, 2, 9)
+  expect tab.texts(css(".comparison")) == ["Fits your map", "Fits your map"]
+  expect camps(tab, ".suspect").is_empty() and camps(tab, ".checked") == ["1", "2", "3", "10"]
+}
+
+test "drawn links are listed, counted, shown on the mountain and erased" {
+  tab = open_tab("/")
+  draw(tab, 11, 4)
+  draw(tab, 3, 8)
+  draw(tab, 5, 1)
+  expect tab.texts(css(".ends")) == ["3 ↗ 8", "5 ↘ 1", "11 ↘ 4"]
+  expect tab.is_visible("Ropes 1 of 1 · Slides 2 of 1")
+  expect tab.attribute(css(".span.rope"), "aria-label") == "rope from 3 to 8"
+  expect tab.count(css(".span.slide")) == 2 and plan(tab).is_empty()
+  tab.click("Erase the slide from 5 to 1")
+  expect tab.texts(css(".ends")) == ["3 ↗ 8", "11 ↘ 4"]
+}
+
+test "a plan follows the player's map, and not the hidden trail" {
+  tab = open_tab("/")
+  draw(tab, 3, 8)
+  write(tab, [2, 1, 2])
+  expect camps(tab, ".on-route") == ["2", "3", "10"]
+  expect tab.is_visible("By your map, day 3 ends at camp 10.")
+}
+
+test "a loop is refused, and the pencil stays out for another try" {
+  tab = open_tab("/")
+  draw(tab, 3, 8)
+  draw(tab, 8, 3)
+  expect tab.is_visible("That would send a climber round and round forever.")
+  tab.click("Camp 4")
+  expect tab.texts(css(".ends")) == ["3 ↗ 8", "8 ↘ 4"]
+}
+
+test "nothing can begin at either end of the trail" {
+  tab = open_tab("/")
+  tab.click("Draw a rope or slide")
+  tab.click(each("Camp 0", "Camp 14"))
+  expect tab.is_visible("Nothing begins at base camp or the summit.")
+  expect advice(tab) == "Pick the camp where you think it begins."
+}
+
+test "a link that's left half drawn is forgotten" {
+  tab = open_tab("/")
+  tab.click("Draw a rope or slide")
+  tab.click("Camp 6")
+  tab.hover("Camp 12")
+  expect tab.attribute(css(".span.preview"), "aria-label") == "rope from 6 to 12"
+  tab.click("Stop drawing")
+  tab.click("Camp 3")
+  expect tab.count(css(".span")) == 0 and plan(tab) == ["3"]
+}
+
+test "dragging between camps draws a link, unless it's let go somewhere else" {
+  tab = open_tab("/")
+  tab.drag("Camp 3", css(".advice"))
+  tab.hover("Camp 7")
+  expect tab.count(css(".span")) == 0
+  tab.drag("Camp 2", "Camp 9")
+  expect tab.texts(css(".ends")) == ["2 ↗ 9"] and plan(tab).is_empty()
+}

@@ -1,0 +1,41 @@
+header { display: flex; align-items: baseline; justify-content: space-between }
+p { margin: 0 }
+.tally { color: var(--muted-foreground); font-size: 0.875rem }
+
+ul { display: flex; flex-wrap: wrap; gap: 0.35rem; margin: 0; padding: 0; list-style: none }
+ul:has(li) { margin-top: 0.5rem }
+
+li {
+  display: flex;
+  align-items: center;
+  margin: 0;
+  padding-left: 0.7rem;
+  border-radius: 1rem;
+  background: var(--slide);
+  color: #fff;
+  font-weight: 700;
+}
+
+li.rope { background: var(--rope) }
+li button { display: grid; place-items: center; width: 1.9rem; height: 1.8rem; border-radius: 1rem; color: inherit }
+li button:hover { background: #0003 }
+
+.strip {
+  display: flex;
+  align-items: center;
+  justify-content: space-between;
+  gap: 1rem;
+  min-height: 4rem;
+  padding: 0.4rem 1.25rem;
+  background: var(--pines);
+  color: #fff;
+}
+
+.advice { font-size: 0.95rem; line-height: 1.35 }
+.strip button { flex: none; height: 2.5rem; background: var(--paper); color: var(--ink) }
+
+@media (max-width: 36rem) {
+  .strip { gap: 0.6rem; min-height: 5.2rem; padding-inline: 0.75rem }
+  .advice { font-size: 0.85rem }
+  .strip button { width: 7.6rem; height: auto; padding-block: 0.4rem; white-space: normal }
+}

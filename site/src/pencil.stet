@@ -1,0 +1,62 @@
+// Drawing a rope or a slide on the map, by picking its two camps or by dragging between them.
+import widgets/toasts
+
+import ./play
+import ./trail { Camp, Link, base_camp }
+
+pub type Pencil = put_away | picking_start | picking_end(Camp)
+
+pub var state = Pencil.put_away
+var pressed: Camp? = none
+var hovered: Camp? = none
+
+pub live is_out = @state != :put_away
+pub live start = if @state is :picking_end(camp) { some(camp) } else { @pressed }
+
+// The link that would be drawn to the camp under the pointer.
+pub live preview = if (@start, @hovered) is (some(from), some(to)) and from != to {
+  some(Link { from, to })
+} else {
+  none
+}
+
+pub fn toggle() {
+  @state = if @is_out { :put_away } else { :picking_start }
+}
+
+pub fn put_away() {
+  @state = :put_away
+  @pressed = none
+}
+
+pub fn pick(camp: Camp) {
+  match @state {
+    :picking_end(from) if from == camp => @state = :picking_start
+    :picking_end(from) => draw(Link { from, to: camp })
+    else => if can_start_at(camp) { @state = :picking_end(camp) }
+  }
+}
+
+pub fn hover(camp: Camp?) { @hovered = camp }
+
+pub fn press(camp: Camp) { @pressed = camp }
+
+// Ends a drag, which draws a link if it began on one camp and was let go on another.
+pub fn release(camp: Camp?) {
+  from = @pressed.take() else return
+  if camp is some(to) and to != from and can_start_at(from) { draw(Link { from, to }) }
+}
+
+fn can_start_at(camp: Camp) -> Bool {
+  is_allowed = base_camp < camp < play.summit
+  if not is_allowed { toasts.show("Nothing begins at base camp or the summit.") }
+  is_allowed
+}
+
+fn draw(link: Link) {
+  if play.make(:draw(link)) {
+    put_away()
+  } else {
+    toasts.show("That would send a climber round and round forever.")
+  }
+}
