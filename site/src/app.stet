@@ -1,6 +1,8 @@
+import widgets/dialog
 import widgets/toasts
 import widgets/tooltips
 
+import ./debrief { Debrief }
 import ./notes { AdviceStrip, MapNotes }
 import ./picture { Picture }
 import ./planner { Planner }
@@ -12,8 +14,13 @@ view Page() {
   <div class="page light grade-{play.id.grade.name}">
     <main class="game">
       <section class="stage"><Signpost/><Picture/><AdviceStrip/></section>
-      <div class="desk"><Planner/><MapNotes/><Postcards/></div>
+      <div class="desk">
+        if play.ending is some(ending) { <Debrief ending={ending}/> } else { <Planner/> }
+        <MapNotes/>
+        <Postcards/>
+      </div>
     </main>
+    <dialog.ConfirmDialog/>
     <toasts.ToastList/>
     <tooltips.Tooltips/>
   </div>

@@ -1,4 +1,5 @@
 .camp { cursor: pointer; outline: none }
+.camp[aria-disabled="true"] { cursor: default; opacity: 1 }
 text { text-anchor: middle; dominant-baseline: central }
 
 .disc { fill: var(--paper); stroke: #56628a; stroke-width: 2 }

@@ -6,18 +6,21 @@ import ./play
 import ./trail { Camp, base_camp }
 
 pub view CampButton(camp: Camp) {
-  live is_in_reach = pencil.is_out or (play.has_room and play.march_to(camp) is not none)
-  live verdict = play.verdicts[camp]
+  live is_open = not play.game.is_over()
+  live is_next = play.has_room and play.march_to(camp) is not none
+  live is_in_reach = @is_open and (pencil.is_out or @is_next)
+  live verdict = if @is_open { play.verdicts[camp] } else { Verdict.untried }
   live days = days_ending_at(camp)
 
   fn choose() {
+    if not @is_open { return }
     if pencil.is_out { pencil.pick(camp) } else { play.choose_camp(camp) }
   }
 
   <g
     class="camp {@verdict.name}"
     class.drawing={pencil.is_out}
-    class.anchor={pencil.state == :picking_end(camp)}
+    class.anchor={pencil.is_out and pencil.start == camp}
     class.terminus={camp == base_camp or camp == play.summit}
     class.rope-foot={play.known_trail.next(camp) > camp}
     class.slide-top={play.known_trail.next(camp) < camp}
@@ -27,13 +30,14 @@ pub view CampButton(camp: Camp) {
     role="button"
     aria-label="Camp {camp}"
     aria-description={if @verdict != :untried { @verdict.name }}
+    aria-disabled={not @is_open}
     tabindex={if @is_in_reach { 0 } else { -1 }}
     on.click={choose()}
     on.keydown.enter={choose()}
     on.keydown.space.prevent={choose()}
     on.pointerenter={pencil.hover(camp)}
     on.pointerleave={pencil.hover(none)}
-    on.pointerdown={if event.button == 0 { pencil.press(camp) }}
+    on.pointerdown={if @is_open and event.button == 0 { pencil.press(camp) }}
     on.pointerup={pencil.release(camp)}
   >
     <circle class="reach" r="30"/>
@@ -41,7 +45,7 @@ pub view CampButton(camp: Camp) {
     <text class="camp-number">"{camp}"</text>
     <Badge verdict={@verdict}/>
     if not @days.is_empty() { <text class="day" y="34">"day {@days.join(", ")}"</text> }
-    if play.selected_postcard?.camp == camp { <Envelope/> }
+    if play.shown_postcard?.camp == camp { <Envelope/> }
   </g>
 }
 

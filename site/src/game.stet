@@ -99,6 +99,8 @@ pub data Ending {
   trail: Trail,
   best: List<March>,
   marches: List<March>,
+  // The links that were drawn, and leave a climber in the wrong place.
+  mistakes: List<Link>,
   has_summited: Bool,
   is_mapped: Bool,
   is_up_to_par: Bool,
@@ -119,6 +121,7 @@ pub fn Game.ending(self) -> Ending? {
     trail,
     best: @mountain.best,
     marches,
+    mistakes: @map.links().filter(link => @map.rest(link.from) != trail.rest(link.from)),
     has_summited: trail.finish(marches) == trail.summit(),
     is_mapped,
     is_up_to_par: is_mapped and @postcards.size <= @par(),

@@ -10,3 +10,7 @@
 .slide .grain { stroke: #ffe3e3; stroke-width: 2.5; stroke-dasharray: 14 10; stroke-linecap: round }
 
 .preview { opacity: 0.55 }
+
+.mistaken { --color: #4a4f63; --width: 3px; opacity: 0.75 }
+.mistaken .body { stroke-dasharray: 7 6 }
+.mistaken .grain { display: none }

@@ -79,3 +79,16 @@ test "dragging between camps draws a link, unless it's let go somewhere else" {
   tab.drag("Camp 2", "Camp 9")
   expect tab.texts(css(".ends")) == ["2 ↗ 9"] and plan(tab).is_empty()
 }
+
+test "the advice says whether the map has a way up in time" {
+  tab = open_tab("/")
+  scout(tab, [1])
+  write(tab, [1])
+  expect advice(tab)
+    .starts_with("Your map explains every postcard so far, but has no way up in time.")
+  scout(tab, [1, 1])
+  write(tab, [1])
+  expect advice(tab).starts_with("Your map doesn't explain every postcard.")
+  draw(tab, 2, 9)
+  expect advice(tab).starts_with("Your map explains every postcard, and has a way up in time.")
+}

@@ -17,6 +17,9 @@ li {
 }
 
 li.rope { background: var(--rope) }
+li.mistake { background: #5d6174 }
+.mistake .ends { text-decoration: line-through }
+.mark { padding: 0.3rem 0.7rem 0.3rem 0.45rem; color: inherit; font-weight: 400 }
 li button { display: grid; place-items: center; width: 1.9rem; height: 1.8rem; border-radius: 1rem; color: inherit }
 li button:hover { background: #0003 }
 

@@ -6,6 +6,8 @@ import ./game { Postcard }
 import ./links
 import ./pencil
 import ./play
+import ./route
+import ./trail { Link }
 import ./words
 
 pub view MapNotes() {
@@ -20,43 +22,60 @@ pub view MapNotes() {
       </p>
     </header>
     <ul tabindex="-1">
-      for link in @drawn key link.from {
-        <li class.rope={link.is_rope()}>
-          <span class="ends">"{link.from} {if link.is_rope() { "↗" } else { "↘" }} {link.to}"</span>
-          <button
-            class="plain"
-            aria-label="Erase the {links.describe(link)}"
-            on.click={_ = play.make(:erase(link.from))}
-          >
-            <Icon name={icons.x}/>
-          </button>
-        </li>
-      }
+      for link in @drawn key link.from { <Chip link={link}/> }
     </ul>
   </section>
+}
+
+view Chip(link: Link) {
+  live is_mistake = play.ending?.mistakes.has(link) == true
+
+  <li class.rope={link.is_rope()} class.mistake={@is_mistake}>
+    <span class="ends">"{link.from} {if link.is_rope() { "↗" } else { "↘" }} {link.to}"</span>
+    if play.ending is not none {
+      <small class="mark">
+        {if @is_mistake { "wrong" } else { "right" }}
+      </small>
+    } else {
+      <button
+        class="plain"
+        aria-label="Erase the {links.describe(link)}"
+        disabled={play.game.is_over()}
+        on.click={_ = play.make(:erase(link.from))}
+      >
+        <Icon name={icons.x}/>
+      </button>
+    }
+  </li>
 }
 
 pub view AdviceStrip() {
   <div class="strip">
     <p class="advice" role="status">{advice()}</p>
-    <button class="pencil" on.click={pencil.toggle()}>
-      <Icon name={icons.pencil}/>
-      if pencil.is_out { "Stop drawing" } else { "Draw a rope or slide" }
-    </button>
+    if not play.game.is_over() {
+      <button class="pencil" on.click={pencil.toggle()}>
+        <Icon name={icons.pencil}/>
+        if pencil.is_out { "Stop drawing" } else { "Draw a rope or slide" }
+      </button>
+    }
   </div>
 }
 
 fn advice() -> Text {
-  match pencil.state {
-    :picking_start => "Pick the camp where you think it begins."
-    :picking_end(camp) =>
-      "Now pick where it ends: above camp {camp} for a rope, or below for a slide."
-    :put_away => if (play.selected, play.selected_postcard) is (some(index), some(postcard)) {
-      about_postcard(words.scout_name(index), postcard)
-    } else {
-      about_the_game()
-    }
+  if play.ending is not none {
+    return "The cloud has lifted. Choose a postcard to see where its scout really went."
   }
+
+  if pencil.state is :picking_end(camp) {
+    return "Now pick where it ends: above camp {camp} for a rope, or below for a slide."
+  }
+
+  if pencil.is_out { return "Pick the camp where you think it begins." }
+  if play.shown is :postcard(index) and play.shown_postcard is some(postcard) {
+    return about_postcard(words.scout_name(index), postcard)
+  }
+
+  about_the_game()
 }
 
 fn about_postcard(scout: Str, postcard: Postcard) -> Text {
@@ -72,9 +91,17 @@ fn about_postcard(scout: Str, postcard: Postcard) -> Text {
 fn about_the_game() -> Text {
   if play.game.postcards.is_empty() {
     "Ropes and slides act only where a march ends. Send a scout to stop in a few camps, and see where the postcard comes from."
+  } else if play.game.scouts_left() == 0 {
+    "There are no scouts left. Finish your map, and send the last climber."
   } else if play.verdicts.has(:suspect) {
     "Your map doesn't explain every postcard. Test the camps marked ?, or draw what you think is there."
+  } else if has_way_up() {
+    "Your map explains every postcard, and has a way up in time. Scout some more, or send the last climber."
   } else {
-    "Your map explains every postcard so far."
+    "Your map explains every postcard so far, but has no way up in time. Keep looking."
   }
+}
+
+fn has_way_up() -> Bool {
+  route.best_route(play.game.map) is some(best) and best.size <= play.game.deadline()
 }

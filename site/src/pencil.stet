@@ -10,8 +10,8 @@ pub var state = Pencil.put_away
 var pressed: Camp? = none
 var hovered: Camp? = none
 
-pub live is_out = @state != :put_away
-pub live start = if @state is :picking_end(camp) { some(camp) } else { @pressed }
+pub live is_out = @state != :put_away and not play.game.is_over()
+pub live start = if @is_out and @state is :picking_end(camp) { some(camp) } else { @pressed }
 
 // The link that would be drawn to the camp under the pointer.
 pub live preview = if (@start, @hovered) is (some(from), some(to)) and from != to {

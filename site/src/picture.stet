@@ -21,13 +21,18 @@ pub view Picture() {
     on.pointercancel={pencil.release(none)}
   >
     <scenery.Landscape id={play.id}/>
-    <scenery.Cloud is_lifted={play.game.is_over()}/>
+    <scenery.Cloud is_lifted={play.ending is not none}/>
     <path class="trail-bed" d={@trail}/>
     <path class="trail" d={@trail}/>
     for index, day in play.shown_days key index {
       <path class="route" d={layout.trail_path(@grade, day.start, day.stop)}/>
     }
-    for link in play.game.map.links() key link.from { <LinkDrawing link={link} look={:guess}/> }
+    if play.ending is some(ending) {
+      for link in ending.mistakes key link.from { <LinkDrawing link={link} look={:mistaken}/> }
+      for link in ending.trail.links() key link.from { <LinkDrawing link={link} look={:real}/> }
+    } else {
+      for link in play.game.map.links() key link.from { <LinkDrawing link={link} look={:guess}/> }
+    }
     if pencil.preview is some(link) { <LinkDrawing link={link} look={:preview}/> }
     for camp in 0..=@grade.summit() { <CampButton camp={camp}/> }
   </svg>

@@ -26,7 +26,7 @@ h2 { margin: 0 auto 0 0 }
 }
 
 .itinerary p { color: var(--muted-foreground); font-size: 0.875rem; text-align: center }
-.forecast { font-size: 0.9rem }
+.forecast { min-height: 2lh; font-size: 0.875rem; line-height: 1.3; align-content: center }
 .march { display: block; color: #fff; font-size: 1.1rem; text-align: center }
 
 /* Twelve marches fit on one line, since each chip is its own handle. */
@@ -48,4 +48,5 @@ h2 { margin: 0 auto 0 0 }
 .itinerary :global(.sortable-handle svg) { display: none }
 
 .send { display: flex; gap: 0.5rem }
-.send button { flex: 1 1 auto; height: 2.75rem }
+.send button { flex: 1 1 auto; height: 2.75rem; padding-inline: 0.5rem }
+.last-climber { border: 1.5px solid var(--slide); background: var(--paper); color: var(--slide) }

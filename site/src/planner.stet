@@ -40,7 +40,16 @@ pub view Planner() {
       }
     </div>
     <p class="forecast">{forecast()}</p>
-    <div class="send"><ScoutButton/></div>
+    <div class="send">
+      <ScoutButton/>
+      <button
+        class="last-climber"
+        disabled={not play.game.can_climb(play.plan)}
+        on.click={play.send_last_climber()}
+      >
+        <Icon name={icons.flag}/>"Send the last climber"
+      </button>
+    </div>
   </section>
 }
 
@@ -59,7 +68,9 @@ view Steps() {
 
 fn forecast() -> Text {
   if play.plan.is_empty() { return "Every climber starts from base camp." }
-  "By your map, day {play.plan.size} ends at {words.place(play.plan_end, play.summit)}."
+  ending = "By your map, day {play.plan.size} ends at {words.place(play.plan_end, play.summit)}."
+  if play.plan.size <= play.game.deadline() { return ending }
+  "{ending} That's past the deadline, so only a scout can go."
 }
 
 view ScoutButton() {

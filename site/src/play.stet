@@ -1,5 +1,6 @@
 // The game that's being played, and the list of marches that's being written for it.
 import extra/sortable
+import widgets/dialog
 import widgets/toasts
 
 import ./evidence
@@ -11,39 +12,47 @@ import ./words
 // A march has an id, so that it can be dragged to another day.
 pub data Step { key id: Int, march: March }
 
+// Whose route is drawn on the mountain.
+pub type Shown = plan | postcard(Size) | last_climb | best_route
+
 pub var id = MountainId { grade: :hill, number: 1 }
 pub var game = Game(Mountain.deal(@id))
 pub var steps: List<Step> = []
 var steps_written = 0
-
-// The postcard whose route is on the mountain, in place of the plan's.
-pub var selected: Size? = none
+pub var shown = Shown.plan
 
 pub live summit = @id.grade.summit()
 pub live plan = @steps.map(step => step.march)
 pub live plan_end = @game.map.finish(@plan)
 pub live has_room = @steps.size < longest_list
 
-pub live selected_postcard = if @selected is some(index) {
-  @game.postcards.get(index)
-} else {
-  none
-}
+pub live shown_postcard = if @shown is :postcard(index) { @game.postcards.get(index) } else { none }
 
-pub live known_trail = @game.map
+pub live ending = @game.ending()
+pub live known_trail = @ending?.trail else @game.map
 pub live verdicts = evidence.verdicts(@game.map, @game.postcards)
-pub live shown_days = @game.map.days(@selected_postcard?.marches else @plan)
+pub live shown_days = @known_trail.days(shown_marches())
+
+fn shown_marches() -> List<March> {
+  match @shown {
+    :plan => @plan
+    :postcard(_) => @shown_postcard?.marches else []
+    :last_climb => @ending?.marches else []
+    :best_route => @ending?.best else []
+  }
+}
 
 pub fn make(move: Move) -> Bool { @game.play(move) }
 
 pub fn add_march(march: March) {
+  if @game.is_over() { return }
   if not @has_room {
     return toasts.show("A list has room for only {longest_list} marches.")
   }
 
   @steps_written += 1
   @steps.push(Step { id: @steps_written, march })
-  @selected = none
+  @shown = :plan
 }
 
 // The march that would take the plan on to this camp, if it's near enough.
@@ -58,26 +67,53 @@ pub fn choose_camp(camp: Camp) {
 
 pub fn move_step(move: sortable.Move<Int>) {
   move.apply(edit @steps, step => step.id)
-  @selected = none
+  @shown = :plan
 }
 
 pub fn remove_last_march() {
   _ = @steps.pop()
-  @selected = none
+  @shown = :plan
 }
 
 pub fn set_plan(marches: [March]) {
   @steps = []
-  @selected = none
+  @shown = :plan
   for march in marches { add_march(march) }
 }
 
 pub fn send_scout() {
   if not make(:scout(@plan)) { return }
   @steps = []
-  @selected = @game.postcards.size - 1
+  @shown = :postcard(@game.postcards.size - 1)
 }
 
-pub fn toggle_postcard(index: Size) {
-  @selected = if @selected == index { none } else { index }
+// There's no going back from this, so it asks first.
+pub action send_last_climber() {
+  skip if running
+
+  (asked_on, marches) = (@id, copy @plan)
+  is_sure = await dialog.confirm(
+    "Send the last climber?",
+    detail: last_warning(),
+    accept: "Go for the summit",
+    decline: "Not yet",
+  )
+  if not is_sure or @id != asked_on or not make(:climb(marches)) { return }
+  @steps = []
+  @shown = :last_climb
+}
+
+fn last_warning() -> Text {
+  forecast = if @plan_end == @summit {
+    "By your map, these marches reach the summit in time."
+  } else {
+    "By your map, these marches end at {words.place(@plan_end, @summit)}, short of the summit."
+  }
+
+  "{forecast} There's only one try, and your map is marked as it stands now."
+}
+
+// Choosing the postcard that's already shown goes back to the plan.
+pub fn show(route: Shown) {
+  @shown = if @shown == route and not @game.is_over() { :plan } else { route }
 }

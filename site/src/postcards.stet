@@ -9,6 +9,7 @@ import ./words
 pub view Postcards() {
   live postcards = play.game.postcards
 
+  if @postcards.is_empty() and play.game.is_over() { return }
   <section class="pile" aria-label="Postcards">
     <h2>"Postcards"</h2>
     if @postcards.is_empty() {
@@ -26,14 +27,15 @@ pub view Postcards() {
 
 view Card(index: Size, postcard: Postcard) {
   live scout = words.scout_name(index)
+  live is_shown = play.shown == :postcard(index)
 
-  <li class="postcard" class.selected={play.selected == index}>
+  <li class="postcard" class.selected={@is_shown}>
     <Vignette camp={postcard.camp}/>
     <div class="writing">
       <button
         class="plain greeting"
-        aria-pressed={play.selected == index}
-        on.click={play.toggle_postcard(index)}
+        aria-pressed={@is_shown}
+        on.click={play.show(:postcard(index))}
       >
         "{@scout}, from {words.place(postcard.camp, play.summit)}"
       </button>
@@ -46,6 +48,7 @@ view Card(index: Size, postcard: Postcard) {
     </div>
     <button
       class="ghost icon small reuse"
+      hidden={play.game.is_over()}
       aria-label="Reuse {@scout}'s marches"
       data-tip="Reuse these marches"
       on.click={play.set_plan(postcard.marches)}

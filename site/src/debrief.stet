@@ -1,0 +1,55 @@
+// How the climb went, once the cloud has lifted.
+import icons { Icon }
+
+import ./game { Ending }
+import ./play { Shown }
+import ./trail { March }
+import ./words
+
+pub view Debrief(ending: Ending) {
+  live scouts = play.game.postcards.size
+
+  <section class="debrief" aria-label="How it went">
+    <h2 tabindex="-1" autofocus>
+      {if ending.has_summited { "Summit!" } else { "Out of days" }}
+    </h2>
+    <p class="outcome">{outcome(ending)}</p>
+    <ul>
+      <Star is_earned={ending.has_summited}>"Reach the summit in {play.game.deadline()} days"</Star>
+      <Star is_earned={ending.is_mapped}>"Map every rope and slide, and nothing else"</Star>
+      <Star is_earned={ending.is_up_to_par}>
+        "Do that with {play.game.par()} scouts or fewer, like the old guide (you sent {@scouts})"
+      </Star>
+    </ul>
+    <div class="replays">
+      <Replay shown={:last_climb} label="Your climb" marches={ending.marches}/>
+      <Replay shown={:best_route} label="A best route" marches={ending.best}/>
+    </div>
+  </section>
+}
+
+fn outcome(ending: Ending) -> Text {
+  days = ending.marches.size.with_noun("day", "days")
+  if ending.has_summited {
+    return "Your climber stood on top after {days}. No route is quicker."
+  }
+
+  camp = ending.trail.finish(ending.marches)
+  "After {days} your climber was at {words.place(camp, play.summit)}, {play.summit - camp} short of the summit."
+}
+
+view Star(is_earned: Bool, children: view()) {
+  <li class.earned={is_earned}>
+    <span class="star" role="img" aria-label={if is_earned { "Earned" } else { "Not earned" }}>
+      <Icon name={icons.star}/>
+    </span>
+    <span>children()</span>
+  </li>
+}
+
+view Replay(shown: Shown, label: Str, marches: [March]) {
+  <button aria-label={label} aria-pressed={play.shown == shown} on.click={play.show(shown)}>
+    {label}
+    <small>{marches.map(march => "{march}").join(" · ")}</small>
+  </button>
+}

@@ -1,0 +1,79 @@
+// Page tests for the last climber, and for what's shown once the cloud has lifted.
+import test_tabs { BrowserTab, css, open_tab, role }
+
+import ./app
+import ./steps { camps, climb, draw, plan, scout, write }
+
+with test_tabs
+
+fn stars(tab: BrowserTab) -> List<Bool> {
+  [1, 2, 3].map(nth => tab.count(css(".debrief li.earned:nth-child({nth})")) == 1)
+}
+
+test "a true map and a route in time earn three stars" {
+  tab = open_tab("/")
+  scout(tab, [2])
+  draw(tab, 2, 9)
+  draw(tab, 13, 6)
+  climb(tab, [2, 2, 3])
+  expect tab.is_visible("Summit!") and tab.count(css(".cloud.lifted")) == 1
+  expect tab.is_visible("Your climber stood on top after 3 days. No route is quicker.")
+  expect tab.is_visible("Do that with 7 scouts or fewer, like the old guide (you sent 1)")
+  expect stars(tab) == [true, true, true]
+  expect tab.texts(css(".mark")) == ["right", "right"]
+}
+
+test "a climber who trusts a wrong map slides, and the true trail is shown" {
+  tab = open_tab("/")
+  draw(tab, 2, 9)
+  draw(tab, 12, 5)
+  expect tab.count(css(".span.real")) == 0
+  climb(tab, [2, 4, 1])
+  expect tab.is_visible("Out of days") and stars(tab) == [false, false, false]
+  expect tab.is_visible("After 3 days your climber was at camp 7, 7 short of the summit.")
+  expect tab.texts(css(".mark")) == ["right", "wrong"]
+  expect tab.attribute(css(".span.real.rope"), "aria-label") == "rope from 2 to 9"
+  expect tab.attribute(css(".span.real.slide"), "aria-label") == "slide from 13 to 6"
+  expect tab.attribute(css(".span.mistaken"), "aria-label") == "slide from 12 to 5"
+  expect camps(tab, ".rope-foot") == ["2"] and camps(tab, ".slide-top") == ["13"]
+}
+
+test "afterward, each route is shown as it really goes" {
+  tab = open_tab("/")
+  scout(tab, [1, 1, 1])
+  climb(tab, [2, 4, 1])
+  expect tab.texts(css(".replays small")) == ["2 · 4 · 1", "2 · 3 · 4"]
+  expect camps(tab, ".on-route") == ["2", "7", "13"]
+  tab.click("A best route")
+  expect camps(tab, ".on-route") == ["2", "12", "14"]
+  tab.click("Ada, from camp 10")
+  expect camps(tab, ".on-route") == ["1", "2", "10"]
+}
+
+test "the last climber can't be given more days than the deadline" {
+  tab = open_tab("/")
+  expect tab.is_disabled("Send the last climber")
+  write(tab, [4, 4, 4])
+  expect tab.is_enabled("Send the last climber")
+  write(tab, [4])
+  expect tab.is_disabled("Send the last climber")
+  expect tab.has_text(css(".forecast"), "That's past the deadline")
+}
+
+test "the page warns of a list that falls short, and the player can think again" {
+  tab = open_tab("/")
+  write(tab, [4, 4, 4])
+  tab.click("Send the last climber")
+  expect tab.has_text(css("dialog"), "these marches end at camp 12, short of the summit.")
+  tab.click("Not yet")
+  expect plan(tab) == ["4", "4", "4"] and tab.count(css(".cloud.lifted")) == 0
+}
+
+test "the mountain can't be drawn on afterward, even with the pencil left out" {
+  tab = open_tab("/")
+  tab.click("Draw a rope or slide")
+  tab.click("Camp 6")
+  climb(tab, [1])
+  tab.hover("Camp 9")
+  expect tab.is_disabled("Camp 9") and tab.count(css(".span.preview, .anchor, .in-reach")) == 0
+}
