@@ -48,6 +48,8 @@ h2 { margin: 0; font: 700 1.25rem var(--font-heading) }
 
 .desk { display: grid; gap: 1.1rem; align-content: start; padding: 1rem 1.25rem; overflow: hidden auto }
 
+.waiting h2 { font-size: 2rem }
+
 /* The signpost stands in the sky, on either side of the peak. */
 .signpost {
   position: absolute;

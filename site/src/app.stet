@@ -13,9 +13,17 @@ import ./words
 view Page() {
   <div class="page light grade-{play.id.grade.name}">
     <main class="game">
-      <section class="stage"><Signpost/><Picture/><AdviceStrip/></section>
+      <section class="stage" id="stage"><Signpost/><Picture/><AdviceStrip/></section>
       <div class="desk">
-        if play.ending is some(ending) { <Debrief ending={ending}/> } else { <Planner/> }
+        if play.ending is some(ending) {
+          <Debrief ending={ending}/>
+        } else if play.is_climbing {
+          <section class="waiting">
+            <h2>"Into the cloud…"</h2><p>"Everyone at base camp is holding their breath."</p>
+          </section>
+        } else {
+          <Planner/>
+        }
         <MapNotes/>
         <Postcards/>
       </div>

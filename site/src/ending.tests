@@ -1,8 +1,9 @@
 // Page tests for the last climber, and for what's shown once the cloud has lifted.
-import test_tabs { BrowserTab, css, open_tab, role }
+import test_tabs { BrowserTab, becomes_true, css, open_tab, wait }
 
 import ./app
-import ./steps { camps, climb, draw, plan, scout, write }
+import ./layout
+import ./steps { camps, climb, draw, plan, scout, set_off, write }
 
 with test_tabs
 
@@ -20,6 +21,8 @@ test "a true map and a route in time earn three stars" {
   expect tab.is_visible("Your climber stood on top after 3 days. No route is quicker.")
   expect tab.is_visible("Do that with 7 scouts or fewer, like the old guide (you sent 1)")
   expect stars(tab) == [true, true, true]
+  wait(100ms)
+  expect tab.count(css(".confetti")) > 0
   expect tab.texts(css(".mark")) == ["right", "right"]
 }
 
@@ -76,4 +79,27 @@ test "the mountain can't be drawn on afterward, even with the pencil left out" {
   climb(tab, [1])
   tab.hover("Camp 9")
   expect tab.is_disabled("Camp 9") and tab.count(css(".span.preview, .anchor, .in-reach")) == 0
+}
+
+test "the climber meets each link before the cloud lifts, and ends at the right camp" {
+  tab = open_tab("/")
+  scout(tab, [1])
+  set_off(tab, [2, 4, 1])
+  expect tab.is_visible("Day 1") and tab.count(css(".span")) == 0
+  tab.click("Ada, from camp 1")
+  expect becomes_true(2s, () => tab.is_visible("A rope!")) and tab.count(css(".span")) == 1
+  expect becomes_true(4s, () => tab.is_visible("Whoooa!")) and tab.count(css(".span")) == 2
+  expect not tab.is_visible("Out of days") and tab.count(css(".cloud.lifted")) == 0
+  wait(3s)
+  expect tab.is_visible("Out of days") and tab.count(css(".cloud.lifted")) == 1
+  expect tab.attribute(css(".climber"), "transform")
+    == "translate({layout.camp_point(:hill, 7).svg()})"
+}
+
+test "there's no walk for someone who has asked for less motion" {
+  tab = open_tab("/")
+  tab.set_reduced_motion(true)
+  set_off(tab, [2, 3, 4])
+  wait(100ms)
+  expect tab.is_visible("Summit!")
 }

@@ -52,7 +52,9 @@ view Chip(link: Link) {
 pub view AdviceStrip() {
   <div class="strip">
     <p class="advice" role="status">{advice()}</p>
-    if not play.game.is_over() {
+    if play.is_climbing {
+      <button autofocus on.click={play.lift_cloud()}>"Skip to the end"</button>
+    } else if play.ending is none {
       <button class="pencil" on.click={pencil.toggle()}>
         <Icon name={icons.pencil}/>
         if pencil.is_out { "Stop drawing" } else { "Draw a rope or slide" }
@@ -62,6 +64,7 @@ pub view AdviceStrip() {
 }
 
 fn advice() -> Text {
+  if play.is_climbing { return "The last climber is on the way." }
   if play.ending is not none {
     return "The cloud has lifted. Choose a postcard to see where its scout really went."
   }

@@ -1,5 +1,6 @@
 // The picture of the mountain, with the trail and its camps.
 import ./camps { CampButton }
+import ./climber
 import ./layout
 import ./links { LinkDrawing }
 import ./pencil
@@ -35,5 +36,10 @@ pub view Picture() {
     }
     if pencil.preview is some(link) { <LinkDrawing link={link} look={:preview}/> }
     for camp in 0..=@grade.summit() { <CampButton camp={camp}/> }
+    if play.game.ending() is some(ending) {
+      <climber.Climbing key={play.shown} trail={ending.trail} marches={play.shown_marches()}/>
+    } else if play.shown == :plan {
+      <climber.Planning/>
+    }
   </svg>
 }

@@ -21,6 +21,9 @@ pub var steps: List<Step> = []
 var steps_written = 0
 pub var shown = Shown.plan
 
+// While the last climber is on the way up, the ending is kept back.
+pub var is_climbing = false
+
 pub live summit = @id.grade.summit()
 pub live plan = @steps.map(step => step.march)
 pub live plan_end = @game.map.finish(@plan)
@@ -28,16 +31,16 @@ pub live has_room = @steps.size < longest_list
 
 pub live shown_postcard = if @shown is :postcard(index) { @game.postcards.get(index) } else { none }
 
-pub live ending = @game.ending()
+pub live ending = if @is_climbing { none } else { @game.ending() }
 pub live known_trail = @ending?.trail else @game.map
 pub live verdicts = evidence.verdicts(@game.map, @game.postcards)
 pub live shown_days = @known_trail.days(shown_marches())
 
-fn shown_marches() -> List<March> {
+pub fn shown_marches() -> List<March> {
   match @shown {
     :plan => @plan
     :postcard(_) => @shown_postcard?.marches else []
-    :last_climb => @ending?.marches else []
+    :last_climb => @game.ending()?.marches else []
     :best_route => @ending?.best else []
   }
 }
@@ -101,7 +104,11 @@ pub action send_last_climber() {
   if not is_sure or @id != asked_on or not make(:climb(marches)) { return }
   @steps = []
   @shown = :last_climb
+  @is_climbing = true
+  Window.scroll_into_view("stage")
 }
+
+pub fn lift_cloud() { @is_climbing = false }
 
 fn last_warning() -> Text {
   forecast = if @plan_end == @summit {
@@ -115,5 +122,6 @@ fn last_warning() -> Text {
 
 // Choosing the postcard that's already shown goes back to the plan.
 pub fn show(route: Shown) {
+  if @is_climbing { return }
   @shown = if @shown == route and not @game.is_over() { :plan } else { route }
 }

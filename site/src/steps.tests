@@ -26,8 +26,13 @@ pub fn draw(tab: BrowserTab, from: Int, to: Int) {
 
 pub fn advice(tab: BrowserTab) -> Text { tab.texts(css(".advice")).join("") }
 
-pub fn climb(tab: BrowserTab, marches: [Int]) {
+pub fn set_off(tab: BrowserTab, marches: [Int]) {
   write(tab, marches)
   tab.click("Send the last climber")
   tab.click("Go for the summit")
+}
+
+pub fn climb(tab: BrowserTab, marches: [Int]) {
+  set_off(tab, marches)
+  tab.click("Skip to the end")
 }
