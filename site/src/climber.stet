@@ -1,7 +1,6 @@
 // The little climber, who marks the end of the plan and acts out the real climbs.
 import ./ascent { Leg }
 import ./layout
-import ./links { LinkDrawing }
 import ./play
 import ./trail { March, Trail }
 
@@ -29,6 +28,7 @@ pub view Climbing(trail: Trail, marches: List<March>) {
       // A hidden tab gets no frames, so a long gap counts as a short one.
       @seconds += min(frame - last_frame, 100.0) / 1000.0
       last_frame = frame
+      if @progress is some(now) and @legs[now.index].motion is :carried(link) { play.meet(link) }
 
       // The player has skipped to the end.
       if is_last_climb and not play.is_climbing { break }
@@ -41,11 +41,6 @@ pub view Climbing(trail: Trail, marches: List<March>) {
   now = @progress else return
   leg = @legs[now.index]
 
-  if play.is_climbing {
-    for index, past in @legs[..now.index + 1] key index {
-      if past.motion is :carried(link) { <LinkDrawing link={link} look={:real}/> }
-    }
-  }
   <g class="climber" class.marching={leg.motion == :march} transform="translate({now.at.svg()})">
     <Figure/>
     if not @is_done {

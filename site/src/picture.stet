@@ -33,6 +33,7 @@ pub view Picture() {
       for link in ending.trail.links() key link.from { <LinkDrawing link={link} look={:real}/> }
     } else {
       for link in play.game.map.links() key link.from { <LinkDrawing link={link} look={:guess}/> }
+      for link in play.links_met key link.from { <LinkDrawing link={link} look={:real}/> }
     }
     if pencil.preview is some(link) { <LinkDrawing link={link} look={:preview}/> }
     for camp in 0..=@grade.summit() { <CampButton camp={camp}/> }

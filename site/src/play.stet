@@ -6,7 +6,7 @@ import widgets/toasts
 import ./evidence
 import ./game { Game, Move }
 import ./mountain { Mountain, MountainId }
-import ./trail { Camp, March, longest_list, longest_march }
+import ./trail { Camp, Link, March, longest_list, longest_march }
 import ./words
 
 // A march has an id, so that it can be dragged to another day.
@@ -23,6 +23,7 @@ pub var shown = Shown.plan
 
 // While the last climber is on the way up, the ending is kept back.
 pub var is_climbing = false
+pub var links_met: List<Link> = []
 
 pub live summit = @id.grade.summit()
 pub live plan = @steps.map(step => step.march)
@@ -108,7 +109,15 @@ pub action send_last_climber() {
   Window.scroll_into_view("stage")
 }
 
-pub fn lift_cloud() { @is_climbing = false }
+// A link shows through the cloud once the last climber has met it.
+pub fn meet(link: Link) {
+  if @is_climbing and not @links_met.has(link) { @links_met.push(link) }
+}
+
+pub fn lift_cloud() {
+  @is_climbing = false
+  @links_met = []
+}
 
 fn last_warning() -> Text {
   forecast = if @plan_end == @summit {
