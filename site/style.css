@@ -34,7 +34,7 @@
   --far: #cf93a8; --near: #97709d; --snow: #ffeee8; --rock: #6b5c8e; --turf: #413a66; --pines: #211f42;
 }
 
-.page { display: grid; height: 100dvh; background: var(--desk); color: var(--ink) }
+.page { display: grid; grid-template: auto minmax(0, 1fr) / minmax(0, 1fr); height: 100dvh; background: var(--desk); color: var(--ink) }
 .game { display: grid; grid-template: minmax(0, 1fr) / minmax(0, 1fr) 26rem; min-height: 0 }
 h2 { margin: 0; font: 700 1.25rem var(--font-heading) }
 
@@ -63,7 +63,7 @@ h2 { margin: 0; font: 700 1.25rem var(--font-heading) }
 
 .signpost hgroup { max-width: 42% }
 .signpost h1 { font-size: clamp(1.4rem, 2.5vw, 2.3rem); line-height: 1.1 }
-.signpost p { color: inherit }
+.signpost p { margin: 0.25rem 0 0; color: inherit }
 
 .facts { display: flex; gap: 0.5rem; margin: 0 }
 .facts div { padding: 0.4rem 0.8rem; border-radius: var(--radius); background: #fffdf7cc; text-align: center }

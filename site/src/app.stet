@@ -1,18 +1,36 @@
+import router
 import widgets/dialog
 import widgets/toasts
 import widgets/tooltips
 
+import ./address
 import ./debrief { Debrief }
+import ./masthead { Masthead }
 import ./notes { AdviceStrip, MapNotes }
+import ./pencil
 import ./picture { Picture }
 import ./planner { Planner }
 import ./play
 import ./postcards { Postcards }
 import ./words
 
+// An address that names no mountain is replaced by one that does.
+task follow_address {
+  restart on router.url
+
+  wanted = address.mountain() else play.logbook.resume()
+  if address.mountain() is none { router.replace(address.of(wanted)) }
+  if wanted != play.id {
+    pencil.put_away()
+    play.open(wanted)
+  }
+}
+
 view Page() {
+  <title>"{words.mountain_name(play.id)} · The Mountain in Cloud"</title>
   <div class="page light grade-{play.id.grade.name}">
-    <main class="game">
+    <Masthead/>
+    <main class="game" key={play.id}>
       <section class="stage" id="stage"><Signpost/><Picture/><AdviceStrip/></section>
       <div class="desk">
         if play.ending is some(ending) {
@@ -44,6 +62,7 @@ view Signpost() {
       <p>
         "{@grade.title} no. {play.id.number} hides {@grade.ropes.with_noun("rope", "ropes")} and {@grade.slides.with_noun("slide", "slides")}."
       </p>
+      if @grade.chains > 0 { <p>"Here one can end where another begins."</p> }
     </hgroup>
     <dl class="facts">
       <div><dt>"Deadline"</dt><dd>"{play.game.deadline()} days"</dd></div>

@@ -25,6 +25,10 @@ li.earned { color: inherit }
 .replays button[aria-pressed="true"] { border-color: var(--route); background: #e3e9f9 }
 .replays small { color: var(--route); font-weight: 700 }
 
+.onward { display: flex; gap: 0.5rem }
+.onward a { flex: 1; height: 2.75rem }
+.onward a:not(.primary) { border: 1.5px solid var(--route); background: var(--paper); color: var(--route) }
+
 @media (prefers-reduced-motion: no-preference) {
   .earned .star { animation: pop 0.6s 0.3s backwards cubic-bezier(0.3, 1.8, 0.5, 1) }
   .earned:nth-child(2) .star { animation-delay: 0.6s }

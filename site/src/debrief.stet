@@ -1,7 +1,9 @@
 // How the climb went, once the cloud has lifted.
 import icons { Icon }
 
+import ./address
 import ./game { Ending }
+import ./mountain { Grade }
 import ./play { Shown }
 import ./trail { March }
 import ./words
@@ -25,7 +27,21 @@ pub view Debrief(ending: Ending) {
       <Replay shown={:last_climb} label="Your climb" marches={ending.marches}/>
       <Replay shown={:best_route} label="A best route" marches={ending.best}/>
     </div>
+    <Onward/>
   </section>
+}
+
+view Onward() {
+  live grade = play.id.grade
+
+  <div class="onward">
+    <a class="button primary" href={address.of(play.logbook.next(@grade))}>
+      "Another {@grade.name}"
+    </a>
+    if Grade.all.get(Int(@grade) + 1) is some(harder) {
+      <a class="button" href={address.of(play.logbook.next(harder))}>"On to the {harder.name}s"</a>
+    }
+  </div>
 }
 
 fn outcome(ending: Ending) -> Text {

@@ -27,7 +27,8 @@ pub data MountainId is Json { grade: Grade, number: Number }
 // The player always has at least this many scouts more than the guide needed.
 const spare_scouts = 2
 
-const link_lengths: List<Int> = [5, 6, 7, 8, 9, 10]
+pub const shortest_link = 5
+pub const longest_link = 10
 
 pub type Mountain {
   pub readonly id: MountainId,
@@ -81,8 +82,8 @@ fn random_trail(grade: Grade, edit rng: Rng) -> Trail? {
   summit = grade.summit()
   var trail = Trail(summit)
   for index in 0..grade.ropes + grade.slides {
-    length = try rng.choice(link_lengths)
-    low = rng.between(1, summit - 1 - length)
+    length = shortest_link + rng.below(longest_link - shortest_link + 1)
+    low = 1 + rng.below(summit - 1 - length)
     link = if index < grade.ropes {
       Link { from: low, to: low + length }
     } else {

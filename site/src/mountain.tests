@@ -28,3 +28,15 @@ test "a trail that's blocked, or that fools the guide, isn't a mountain" {
   expect Mountain.of(id, trail_with(14, [(3, 10), (9, 1)])) is some(mountain)
     and (mountain.deadline, mountain.par) == (2, 7)
 }
+
+// Saved games and shared links rely on this, so a change to the dealing has to leave them alone.
+test "a grade and a number always deal the same mountain" {
+  fingerprints = Grade.all.map(grade => {
+    List
+      .filled_by(50, index => Mountain.deal(MountainId { grade, number: index + 1 }))
+      .flat_map(mountain => mountain.trail.links())
+      .sum(link => link.from * 100 + link.to)
+  })
+
+  expect fingerprints == [72140, 171635, 353306, 569194]
+}

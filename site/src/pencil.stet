@@ -27,6 +27,7 @@ pub fn toggle() {
 pub fn put_away() {
   @state = :put_away
   @pressed = none
+  @hovered = none
 }
 
 pub fn pick(camp: Camp) {

@@ -1,10 +1,13 @@
 // The game that's being played, and the list of marches that's being written for it.
+import storage
 import extra/sortable
 import widgets/dialog
 import widgets/toasts
 
+import ./address
 import ./evidence
 import ./game { Game, Move }
+import ./logbook { Logbook }
 import ./mountain { Mountain, MountainId }
 import ./trail { Camp, Link, March, longest_list, longest_march }
 import ./words
@@ -15,16 +18,22 @@ pub data Step { key id: Int, march: March }
 // Whose route is drawn on the mountain.
 pub type Shown = plan | postcard(Size) | last_climb | best_route
 
-pub var id = MountainId { grade: :hill, number: 1 }
-pub var game = Game(Mountain.deal(@id))
+live saved = storage.slot("logbook", Logbook {})
+pub live logbook = @saved.value
+
+pub var id = address.mountain() else @logbook.resume()
+live mountain = Mountain.deal(@id)
+pub live game = Game.replay(@mountain, @logbook.moves(@id))
+
 pub var steps: List<Step> = []
 var steps_written = 0
-pub var shown = Shown.plan
+var chosen = Shown.plan
 
 // While the last climber is on the way up, the ending is kept back.
 pub var is_climbing = false
 pub var links_met: List<Link> = []
 
+pub live shown = if @chosen == :plan and @game.is_over() { Shown.last_climb } else { @chosen }
 pub live summit = @id.grade.summit()
 pub live plan = @steps.map(step => step.march)
 pub live plan_end = @game.map.finish(@plan)
@@ -46,7 +55,17 @@ pub fn shown_marches() -> List<March> {
   }
 }
 
-pub fn make(move: Move) -> Bool { @game.play(move) }
+pub fn open(wanted: MountainId) {
+  @id = wanted
+  set_plan([])
+  lift_cloud()
+}
+
+// Returns false if the rules refuse the move.
+pub fn make(move: Move) -> Bool {
+  climbed = copy @mountain
+  @saved.change(book => book.record(climbed, move))
+}
 
 pub fn add_march(march: March) {
   if @game.is_over() { return }
@@ -56,7 +75,7 @@ pub fn add_march(march: March) {
 
   @steps_written += 1
   @steps.push(Step { id: @steps_written, march })
-  @shown = :plan
+  @chosen = :plan
 }
 
 // The march that would take the plan on to this camp, if it's near enough.
@@ -71,24 +90,24 @@ pub fn choose_camp(camp: Camp) {
 
 pub fn move_step(move: sortable.Move<Int>) {
   move.apply(edit @steps, step => step.id)
-  @shown = :plan
+  @chosen = :plan
 }
 
 pub fn remove_last_march() {
   _ = @steps.pop()
-  @shown = :plan
+  @chosen = :plan
 }
 
 pub fn set_plan(marches: [March]) {
   @steps = []
-  @shown = :plan
+  @chosen = :plan
   for march in marches { add_march(march) }
 }
 
 pub fn send_scout() {
   if not make(:scout(@plan)) { return }
   @steps = []
-  @shown = :postcard(@game.postcards.size - 1)
+  @chosen = :postcard(@game.postcards.size - 1)
 }
 
 // There's no going back from this, so it asks first.
@@ -104,7 +123,7 @@ pub action send_last_climber() {
   )
   if not is_sure or @id != asked_on or not make(:climb(marches)) { return }
   @steps = []
-  @shown = :last_climb
+  @chosen = :last_climb
   @is_climbing = true
   Window.scroll_into_view("stage")
 }
@@ -132,5 +151,5 @@ fn last_warning() -> Text {
 // Choosing the postcard that's already shown goes back to the plan.
 pub fn show(route: Shown) {
   if @is_climbing { return }
-  @shown = if @shown == route and not @game.is_over() { :plan } else { route }
+  @chosen = if @shown == route and not @game.is_over() { :plan } else { route }
 }

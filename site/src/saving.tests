@@ -1,0 +1,93 @@
+// Page tests for addresses, and for games that outlast the page.
+import test_tabs { css, open_tab, wait }
+
+import ./app
+import ./steps { camps, climb, draw, plan, scout, set_off, write }
+
+with test_tabs
+
+test "an address names a mountain" {
+  tab = open_tab("/?grade=alp&number=1")
+  expect tab.is_visible("Alp no. 1 hides 2 ropes and 3 slides.")
+  expect tab.is_visible("Here one can end where another begins.")
+  expect tab.texts(css(".facts dd")) == ["5 days", "20"] and camps(tab, ".terminus") == ["0", "27"]
+
+  // Its rope from 5 ends at 14, where a slide goes down to 9.
+  scout(tab, [3, 2])
+  expect tab.is_visible("Ada, from camp 9")
+}
+
+test "an address that names no mountain leads to the first" {
+  tab = open_tab(each("/", "/?grade=moon&number=2", "/?grade=alp&number=0", "/?grade=alp&number=x"))
+  expect tab.address() == "/?grade=hill&number=1"
+}
+
+test "a game is still there after a reload, or a visit to another mountain" {
+  tab = open_tab("/")
+  scout(tab, [2])
+  draw(tab, 2, 9)
+  tab.reload()
+  tab.click("Fell")
+  expect tab.count(css(".postcard, .ends")) == 0
+  tab.back()
+  expect tab.is_visible("Ada, from camp 9") and tab.texts(css(".ends")) == ["2 ↗ 9"]
+}
+
+test "a plan and a half-drawn link don't follow the player to a smaller mountain" {
+  tab = open_tab("/?grade=giant&number=1")
+  write(tab, [4, 4])
+  tab.click("Draw a rope or slide")
+  tab.click("Camp 30")
+  tab.click("Hill")
+  tab.hover("Camp 3")
+  expect plan(tab).is_empty() and tab.is_visible("Draw a rope or slide")
+  expect tab.count(css(".span")) == 0
+}
+
+test "a reload during the last climb doesn't give a second try" {
+  tab = open_tab("/")
+  set_off(tab, [1])
+  tab.reload()
+  expect tab.is_visible("Out of days") and camps(tab, ".on-route") == ["1"]
+}
+
+test "a finished game leads on to a new mountain" {
+  tab = open_tab("/")
+  climb(tab, [1])
+  tab.click("Another hill")
+  expect tab.address() == "/?grade=hill&number=2" and tab.count(css(".cloud.lifted")) == 0
+  climb(tab, [1])
+  tab.click("On to the fells")
+  expect tab.address() == "/?grade=fell&number=1"
+}
+
+test "going back while the page asks about the last climber sends nobody" {
+  tab = open_tab("/")
+  tab.click("Fell")
+  write(tab, [1])
+  tab.click("Send the last climber")
+  tab.back()
+  if tab.is_visible("Go for the summit") { tab.click("Go for the summit") }
+  expect tab.is_visible("Send Ada to scout") and tab.stored(:local, "logbook") is none
+}
+
+test "two tabs share one mountain's scouts, and its one last climber" {
+  (first, second) = (open_tab("/"), open_tab("/"))
+  scout(first, [1])
+  scout(second, [2])
+  expect first.texts(css(".greeting")) == ["Bo, from camp 9", "Ada, from camp 1"]
+  write(second, [2, 3, 4])
+  second.click("Send the last climber")
+  climb(first, [1])
+  second.click("Go for the summit")
+  expect first.is_visible("Out of days") and second.is_visible("Out of days")
+}
+
+test "the game goes on when nothing can be saved, or what was saved is damaged" {
+  tab = open_tab("/")
+  if each(true, false) { tab.set_storage_full(true) } else { tab.store(:local, "logbook", "[oops") }
+  tab.reload()
+  scout(tab, [1])
+  scout(tab, [2])
+  expect tab.texts(css(".greeting")) == ["Bo, from camp 9", "Ada, from camp 1"]
+}
