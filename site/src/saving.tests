@@ -91,3 +91,39 @@ test "the game goes on when nothing can be saved, or what was saved is damaged" 
   scout(tab, [2])
   expect tab.texts(css(".greeting")) == ["Bo, from camp 9", "Ada, from camp 1"]
 }
+
+test "the logbook lists each mountain, newest first, and leads back to it" {
+  tab = open_tab("/")
+  tab.click("Logbook")
+  expect tab.is_visible("0 summits and 0 stars")
+  tab.click("Close")
+
+  scout(tab, [2])
+  scout(tab, [2, 4])
+  draw(tab, 2, 9)
+  draw(tab, 13, 6)
+  climb(tab, [2, 3, 4])
+  tab.click("Another hill")
+  climb(tab, [1])
+  tab.click("Alp")
+  scout(tab, [1])
+  tab.click("Logbook")
+  expect tab.is_visible("1 summit and 3 stars")
+  expect tab.texts(css("td:not(:first-child)")) == [
+    "Alp no. 1", "In cloud", "1", "☆☆☆",
+    "Hill no. 2", "Out of days", "0", "☆☆☆",
+    "Hill no. 1", "Summit", "2", "★★★",
+  ]
+  tab.click("The Shy Shepherd")
+  expect tab.is_visible("Summit!") and tab.count(css("dialog")) == 0
+}
+
+test "a shared link gives a friend the same mountain, with none of the postcards" {
+  tab = open_tab("/?grade=fell&number=7")
+  scout(tab, [1])
+  tab.click("Share")
+  (_, query) = (tab.copied() else "").cut('?')
+  friend = open_tab("/?{query else ""}", browser: "phone")
+  expect friend.is_visible("Fell no. 7 hides 1 rope and 2 slides.")
+  expect friend.count(css(".postcard")) == 0
+}

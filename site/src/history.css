@@ -1,0 +1,2 @@
+.logbook { width: 44rem }
+.stars { color: var(--rope); font-size: 1.1rem }
