@@ -36,7 +36,8 @@
 
 .page { display: grid; grid-template: auto minmax(0, 1fr) / minmax(0, 1fr); height: 100dvh; background: var(--desk); color: var(--ink) }
 .game { display: grid; grid-template: minmax(0, 1fr) / minmax(0, 1fr) 26rem; min-height: 0 }
-h2 { margin: 0; font: 700 1.25rem var(--font-heading) }
+h2 { font: 700 1.25rem var(--font-heading) }
+.desk h2 { margin-block: 0 }
 
 .stage {
   position: relative;

@@ -5,6 +5,8 @@ import widgets/tooltips
 
 import ./address
 import ./debrief { Debrief }
+import ./help { Briefing }
+import ./keys
 import ./masthead { Masthead }
 import ./notes { AdviceStrip, MapNotes }
 import ./pencil
@@ -28,7 +30,7 @@ task follow_address {
 
 view Page() {
   <title>"{words.mountain_name(play.id)} · The Mountain in Cloud"</title>
-  <div class="page light grade-{play.id.grade.name}">
+  <div class="page light grade-{play.id.grade.name}" on.keydown={keys.press(event)}>
     <Masthead/>
     <main class="game" key={play.id}>
       <section class="stage" id="stage"><Signpost/><Picture/><AdviceStrip/></section>
@@ -43,7 +45,11 @@ view Page() {
           <Planner/>
         }
         <MapNotes/>
-        <Postcards/>
+        if not play.game.postcards.is_empty() {
+          <Postcards/>
+        } else if not play.game.is_over() {
+          <Briefing/>
+        }
       </div>
     </main>
     <dialog.ConfirmDialog/>

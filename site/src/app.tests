@@ -87,3 +87,42 @@ test "a double click sends one scout, and the tenth is the last" {
   write(tab, [1])
   expect tab.is_disabled("No scouts left")
 }
+
+test "the keyboard writes marches, sends scouts and takes out the pencil" {
+  tab = open_tab("/")
+  for key in ["2", "4", "backspace", "3", "5"] { tab.press(key) }
+  expect plan(tab) == ["2", "3"]
+  tab.press("s")
+  tab.press("s")
+  expect tab.texts(css(".greeting")) == ["Ada, from camp 12"]
+  tab.press("d")
+  expect tab.is_visible("Stop drawing")
+  tab.press("escape")
+  expect tab.is_visible("Draw a rope or slide")
+}
+
+test "the briefing gives way to the first postcard, and the help keeps keys from the game" {
+  tab = open_tab("/")
+  expect tab.has_text(css(".briefing"), "who has 3 days to reach camp 14.")
+  tab.click("How to play")
+  tab.press("1")
+  tab.click("Got it")
+  expect plan(tab).is_empty()
+  scout(tab, [1])
+  expect tab.count(css(".briefing")) == 0
+}
+
+test "the largest mountain and the longest list fit on a phone" {
+  tab = open_tab("/?grade=giant&number=1")
+  tab.resize(360, 740)
+  scout(tab, List.filled(12, 1))
+  write(tab, List.filled(12, 2))
+  expect not tab.overflows_horizontally(css("html"))
+  expect not tab.overflows_horizontally(css(".desk"))
+}
+
+test "random use never breaks the page" {
+  set_time_limit(120s)
+  tab = open_tab(each("/", "/?grade=giant&number=3"))
+  tab.run_random_steps(60)
+}

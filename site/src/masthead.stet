@@ -5,6 +5,7 @@ import router
 import widgets/toasts
 
 import ./address
+import ./help { HelpDialog }
 import ./history { LogbookDialog }
 import ./mountain { Grade }
 import ./play
@@ -24,6 +25,7 @@ action copy_link() {
 
 pub view Masthead() {
   var is_logbook_open = false
+  var is_help_open = false
 
   <header class="masthead">
     <p class="name"><Icon name={icons.mountain_snow}/><span>"The Mountain in Cloud"</span></p>
@@ -44,7 +46,11 @@ pub view Masthead() {
       <button on.click={@is_logbook_open = true}>
         <Icon name={icons.book_open}/><span>"Logbook"</span>
       </button>
+      <button on.click={@is_help_open = true}>
+        <Icon name={icons.circle_question_mark}/><span>"How to play"</span>
+      </button>
     </div>
   </header>
+  if @is_help_open { <HelpDialog on.close={@is_help_open = false}/> }
   if @is_logbook_open { <LogbookDialog on.close={@is_logbook_open = false}/> }
 }

@@ -1,6 +1,5 @@
 .pile { display: grid; gap: 0.6rem }
 ol { display: grid; gap: 0.7rem; margin: 0; padding: 0; list-style: none }
-.no-post { color: var(--muted-foreground); font-size: 0.9rem }
 
 .postcard {
   position: relative;

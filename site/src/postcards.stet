@@ -9,14 +9,8 @@ import ./words
 pub view Postcards() {
   live postcards = play.game.postcards
 
-  if @postcards.is_empty() and play.game.is_over() { return }
   <section class="pile" aria-label="Postcards">
     <h2>"Postcards"</h2>
-    if @postcards.is_empty() {
-      <p class="no-post">
-        "Nothing in the post yet. Each scout sends one card, from the camp where their last day ends."
-      </p>
-    }
     <ol>
       for age, postcard in @postcards.reversed() key @postcards.size - age {
         <Card index={@postcards.size - 1 - age} postcard={postcard}/>
