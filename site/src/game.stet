@@ -99,7 +99,7 @@ pub data Ending {
   trail: Trail,
   best: List<March>,
   marches: List<March>,
-  // The links that were drawn, and leave a climber in the wrong place.
+  // The links that were drawn, and aren't on the trail.
   mistakes: List<Link>,
   has_summited: Bool,
   is_mapped: Bool,
@@ -121,11 +121,16 @@ pub fn Game.ending(self) -> Ending? {
     trail,
     best: @mountain.best,
     marches,
-    mistakes: @map.links().filter(link => @map.rest(link.from) != trail.rest(link.from)),
+    mistakes: @map.links().filter(link => not is_real(link, trail)),
     has_summited: trail.finish(marches) == trail.summit(),
     is_mapped,
     is_up_to_par: is_mapped and @postcards.size <= @par(),
   }
+}
+
+// A chain may be drawn link by link, or as one link to its end.
+fn is_real(link: Link, trail: Trail) -> Bool {
+  not trail.is_quiet(link.from) and trail.rest(link.from) == trail.rest(link.to)
 }
 
 pub fn Ending.stars(self) -> Int {

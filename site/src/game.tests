@@ -49,3 +49,10 @@ test "any moves can be replayed, and none counts after the last climb" (moves: L
   expect game.postcards.is_empty() and game.map.links().is_empty()
   expect game.ending()?.marches == [1]
 }
+
+test "a true link is no mistake, even if the rest of its chain was missed" {
+  // Alp 1 has ropes from 4 to 12 and from 5 to 14, and a slide from 14 to 9.
+  alp = Mountain.deal(MountainId { grade: :alp, number: 1 })
+  ending = Game.replay(alp, [draw(5, each(14, 9)), draw(12, 4), :climb([1])]).ending()
+  expect ending?.mistakes == [Link { from: 12, to: 4 }]
+}
