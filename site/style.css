@@ -63,8 +63,8 @@ h2 { font: 700 1.25rem var(--font-heading) }
 }
 
 .signpost hgroup { max-width: 42% }
-.signpost h1 { font-size: clamp(1.4rem, 2.5vw, 2.3rem); line-height: 1.1 }
-.signpost p { margin: 0.25rem 0 0; color: inherit }
+.signpost h1 { font-size: clamp(1.4rem, 2.5vw, 2.3rem); line-height: 1.1; margin-bottom: 0.25rem }
+.signpost p { margin: 0; color: inherit }
 
 .facts { display: flex; gap: 0.5rem; margin: 0 }
 .facts div { padding: 0.4rem 0.8rem; border-radius: var(--radius); background: #fffdf7cc; text-align: center }
@@ -77,9 +77,10 @@ h2 { font: 700 1.25rem var(--font-heading) }
   .desk { padding: 0.75rem; overflow: clip }
   .stage { display: block }
   .stage > svg.picture { height: auto; max-height: 75dvh }
-  .signpost { position: static; padding: 0.6rem 0.75rem 0; gap: 0.5rem }
-  .signpost hgroup { max-width: none }
-  .signpost p { font-size: 0.85rem }
+  .signpost { position: static; display: grid; grid-template-columns: 1fr auto; gap: 0 0.5rem; align-items: center; padding: 0.5rem 0.75rem 0 }
+  .signpost hgroup { display: contents }
+  .signpost p { grid-column: 1 / -1; margin: 0; font-size: 0.85rem }
+  .facts { grid-area: 1 / 2 }
   .facts div { padding: 0.25rem 0.5rem }
   .facts dd { font-size: 1.1rem }
 }

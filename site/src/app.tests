@@ -62,6 +62,7 @@ test "each scout sends one postcard, from the final camp" {
     == ["Cleo, from the summit", "Bo, from camp 6", "Ada, from camp 10"]
   expect tab.texts(css(".marches b")) == ["2", "3", "4", "2", "4", "1", "1", "1"]
   expect tab.texts(css(".facts dd")) == ["3 days", "7"]
+  expect tab.is_visible("3 sent · The old guide needed 7")
   expect plan(tab).is_empty()
 }
 

@@ -13,7 +13,7 @@ pub view Debrief(ending: Ending) {
 
   <section class="debrief" aria-label="How it went">
     <h2 tabindex="-1" autofocus>
-      {if ending.has_summited { "Summit!" } else { "Out of days" }}
+      {if ending.has_summited { "Summit!" } else { "Turned back" }}
     </h2>
     <p class="outcome">{outcome(ending)}</p>
     <ul>
@@ -51,7 +51,8 @@ fn outcome(ending: Ending) -> Text {
   }
 
   camp = ending.trail.finish(ending.marches)
-  "After {days} your climber was at {words.place(camp, play.summit)}, {play.summit - camp} short of the summit."
+  camps_left = (play.summit - camp).with_noun("camp", "camps")
+  "After {days} your climber was at {words.place(camp, play.summit)}, with {camps_left} still to climb."
 }
 
 view Star(is_earned: Bool, children: view()) {

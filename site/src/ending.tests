@@ -32,8 +32,8 @@ test "a climber who trusts a wrong map slides, and the true trail is shown" {
   draw(tab, 12, 5)
   expect tab.count(css(".span.real")) == 0
   climb(tab, [2, 4, 1])
-  expect tab.is_visible("Out of days") and stars(tab) == [false, false, false]
-  expect tab.is_visible("After 3 days your climber was at camp 7, 7 short of the summit.")
+  expect tab.is_visible("Turned back") and stars(tab) == [false, false, false]
+  expect tab.is_visible("After 3 days your climber was at camp 7, with 7 camps still to climb.")
   expect tab.texts(css(".mark")) == ["right", "wrong"]
   expect tab.attribute(css(".span.real.rope"), "aria-label") == "rope from 2 to 9"
   expect tab.attribute(css(".span.real.slide"), "aria-label") == "slide from 13 to 6"
@@ -89,9 +89,9 @@ test "the climber meets each link before the cloud lifts, and ends at the right 
   tab.click("Ada, from camp 1")
   expect becomes_true(2s, () => tab.is_visible("A rope!")) and tab.count(css(".span")) == 1
   expect becomes_true(4s, () => tab.is_visible("Whoooa!")) and tab.count(css(".span")) == 2
-  expect not tab.is_visible("Out of days") and tab.count(css(".cloud.lifted")) == 0
+  expect not tab.is_visible("Turned back") and tab.count(css(".cloud.lifted")) == 0
   wait(3s)
-  expect tab.is_visible("Out of days") and tab.count(css(".cloud.lifted")) == 1
+  expect tab.is_visible("Turned back") and tab.count(css(".cloud.lifted")) == 1
   expect tab.attribute(css(".climber"), "transform")
     == "translate({layout.camp_point(:hill, 7).svg()})"
 }
@@ -102,4 +102,13 @@ test "there's no walk for someone who has asked for less motion" {
   set_off(tab, [2, 3, 4])
   wait(100ms)
   expect tab.is_visible("Summit!")
+}
+
+test "choosing a route again plays it again" {
+  tab = open_tab("/")
+  climb(tab, [1])
+  wait(2s)
+  expect not tab.is_visible("Day 1")
+  tab.click("Your climb")
+  expect tab.is_visible("Day 1")
 }

@@ -50,7 +50,9 @@ pub view HelpDialog(on.close) {
         " on one that does. A tick can be fooled by two mistakes that cancel out."
       </li>
       <li>"The last climber has one try. The deadline is exactly as long as the best route."</li>
-      <li>"There's a star for the summit, one for a true map, and one for making that map with no more scouts than the old guide needed."</li>
+      <li>
+        "There's a star for the summit, one for a true map, and one for making that map with no more scouts than the old guide needed."
+      </li>
     </ul>
     <shortcuts.Sheet commands={keys.commands}/>
     <footer><button class="primary" on.click={on.close()}>"Got it"</button></footer>

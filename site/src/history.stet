@@ -19,7 +19,7 @@ fn row_of(entry: Entry) -> Row {
     number: entry.id.number,
     scouts: entry.moves.count(move => move is :scout(_)),
     result: match entry.outcome {
-      some(outcome) => if outcome.has_summited { "Summit" } else { "Out of days" }
+      some(outcome) => if outcome.has_summited { "Summit" } else { "Turned back" }
       none => "In cloud"
     },
     stars: entry.outcome?.stars else 0,
@@ -30,7 +30,7 @@ pub view LogbookDialog(on.close) {
   live rows = play.logbook.entries.reversed().map(row_of)
   live summits = play.logbook.entries.count(entry => entry.outcome?.has_summited == true)
   live columns = [
-    data_table.column("name", "Mountain"),
+    data_table.column("name", "Mountain", width: 220),
     data_table.column("grade", "Grade"),
     data_table.column("result", "Result"),
     data_table.column("scouts", "Scouts", numeric: true),

@@ -1,6 +1,8 @@
 header { display: flex; align-items: baseline; justify-content: space-between }
 p { margin: 0 }
-.tally { color: var(--muted-foreground); font-size: 0.875rem }
+.tally, .blank { color: var(--muted-foreground); font-size: 0.875rem }
+
+.blank { margin-top: 0.5rem; font-style: italic; line-height: 1.8rem }
 
 ul { display: flex; flex-wrap: wrap; gap: 0.35rem; margin: 0; padding: 0; list-style: none }
 ul:has(li) { margin-top: 0.5rem }
@@ -37,8 +39,13 @@ li button:hover { background: #0003 }
 .advice { font-size: 0.95rem; line-height: 1.35 }
 .strip button { flex: none; height: 2.5rem; background: var(--paper); color: var(--ink) }
 
-@media (max-width: 36rem) {
-  .strip { gap: 0.6rem; min-height: 5.2rem; padding-inline: 0.75rem }
+/* There's room for the longest advice, so that the camps don't shift when it changes. */
+@media (max-width: 76rem) {
+  .strip { min-height: 5.4rem }
   .advice { font-size: 0.85rem }
+}
+
+@media (max-width: 36rem) {
+  .strip { gap: 0.6rem; padding-inline: 0.75rem }
   .strip button { width: 7.6rem; height: auto; padding-block: 0.4rem; white-space: normal }
 }

@@ -21,6 +21,7 @@ pub view MapNotes() {
         "Ropes {@ropes} of {play.id.grade.ropes} · Slides {@drawn.size - @ropes} of {play.id.grade.slides}"
       </p>
     </header>
+    if @drawn.is_empty() { <p class="blank">"There's nothing drawn on it."</p> }
     <ul tabindex="-1">
       for link in @drawn key link.from { <Chip link={link}/> }
     </ul>
@@ -66,7 +67,7 @@ pub view AdviceStrip() {
 fn advice() -> Text {
   if play.is_climbing { return "The last climber is on the way." }
   if play.ending is not none {
-    return "The cloud has lifted. Choose a postcard to see where its scout really went."
+    return "The cloud has lifted. Choose a route or a postcard, to see where it really went."
   }
 
   if pencil.state is :picking_end(camp) {

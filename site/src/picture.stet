@@ -38,7 +38,7 @@ pub view Picture() {
     if pencil.preview is some(link) { <LinkDrawing link={link} look={:preview}/> }
     for camp in 0..=@grade.summit() { <CampButton camp={camp}/> }
     if play.game.ending() is some(ending) {
-      <climber.Climbing key={play.shown} trail={ending.trail} marches={play.shown_marches()}/>
+      <climber.Climbing key={play.showings} trail={ending.trail} marches={play.shown_marches()}/>
     } else if play.shown == :plan {
       <climber.Planning/>
     }

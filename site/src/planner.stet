@@ -7,7 +7,7 @@ import ./trail { longest_march }
 import ./words
 
 pub view Planner() {
-  <section class="planner" aria-label="The list of marches">
+  <section id="planner" class="planner" aria-label="The list of marches">
     <header>
       <h2>"Daily marches"</h2>
       <button

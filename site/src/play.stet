@@ -29,6 +29,9 @@ pub var steps: List<Step> = []
 var steps_written = 0
 var chosen = Shown.plan
 
+// This counts the choices, so that choosing a route again plays it again.
+pub var showings = 0
+
 // While the last climber is on the way up, the ending is kept back.
 pub var is_climbing = false
 pub var links_met: List<Link> = []
@@ -104,6 +107,11 @@ pub fn set_plan(marches: [March]) {
   for march in marches { add_march(march) }
 }
 
+pub fn reuse(marches: [March]) {
+  set_plan(marches)
+  Window.scroll_into_view("planner")
+}
+
 pub fn send_scout() {
   if not make(:scout(@plan)) { return }
   @steps = []
@@ -152,4 +160,6 @@ fn last_warning() -> Text {
 pub fn show(route: Shown) {
   if @is_climbing { return }
   @chosen = if @shown == route and not @game.is_over() { :plan } else { route }
+  @showings += 1
+  Window.scroll_into_view("stage")
 }

@@ -1,4 +1,6 @@
 .pile { display: grid; gap: 0.6rem }
+header { display: flex; align-items: baseline; justify-content: space-between }
+.par { margin: 0; color: var(--muted-foreground); font-size: 0.875rem }
 ol { display: grid; gap: 0.7rem; margin: 0; padding: 0; list-style: none }
 
 .postcard {

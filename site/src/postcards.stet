@@ -10,7 +10,10 @@ pub view Postcards() {
   live postcards = play.game.postcards
 
   <section class="pile" aria-label="Postcards">
-    <h2>"Postcards"</h2>
+    <header>
+      <h2>"Postcards"</h2>
+      <p class="par">"{@postcards.size} sent · The old guide needed {play.game.par()}"</p>
+    </header>
     <ol>
       for age, postcard in @postcards.reversed() key @postcards.size - age {
         <Card index={@postcards.size - 1 - age} postcard={postcard}/>
@@ -45,7 +48,7 @@ view Card(index: Size, postcard: Postcard) {
       hidden={play.game.is_over()}
       aria-label="Reuse {@scout}'s marches"
       data-tip="Reuse these marches"
-      on.click={play.set_plan(postcard.marches)}
+      on.click={play.reuse(postcard.marches)}
     >
       <Icon name={icons.repeat}/>
     </button>

@@ -48,7 +48,7 @@ test "a reload during the last climb doesn't give a second try" {
   tab = open_tab("/")
   set_off(tab, [1])
   tab.reload()
-  expect tab.is_visible("Out of days") and camps(tab, ".on-route") == ["1"]
+  expect tab.is_visible("Turned back") and camps(tab, ".on-route") == ["1"]
 }
 
 test "a finished game leads on to a new mountain" {
@@ -80,7 +80,7 @@ test "two tabs share one mountain's scouts, and its one last climber" {
   second.click("Send the last climber")
   climb(first, [1])
   second.click("Go for the summit")
-  expect first.is_visible("Out of days") and second.is_visible("Out of days")
+  expect first.is_visible("Turned back") and second.is_visible("Turned back")
 }
 
 test "the game goes on when nothing can be saved, or what was saved is damaged" {
@@ -111,7 +111,7 @@ test "the logbook lists each mountain, newest first, and leads back to it" {
   expect tab.is_visible("1 summit and 3 stars")
   expect tab.texts(css("td:not(:first-child)")) == [
     "Alp no. 1", "In cloud", "1", "☆☆☆",
-    "Hill no. 2", "Out of days", "0", "☆☆☆",
+    "Hill no. 2", "Turned back", "0", "☆☆☆",
     "Hill no. 1", "Summit", "2", "★★★",
   ]
   tab.click("The Shy Shepherd")

@@ -4,8 +4,8 @@
 .near { fill: var(--near) }
 .snow { fill: var(--snow) }
 .rock { fill: var(--rock) }
-.shade { fill: #1b2350; opacity: 0.3 }
-.gullies { fill: #1b2350; opacity: 0.14 }
+.shade { fill: #1f2580; opacity: 0.27 }
+.gullies { fill: #1f2580; opacity: 0.14 }
 .buttresses { fill: #fff; opacity: 0.1 }
 .turf { fill: var(--turf) }
 .pines { fill: var(--pines) }
