@@ -48,6 +48,8 @@ pub type Mountain {
 
 // Lays trails at random until one makes a good puzzle.
 pub fn Mountain.deal(id: MountainId) -> Mountain {
+  claim result.id == id
+
   var rng = random.stream(id.number, Int(id.grade))
   loop {
     trail = random_trail(id.grade, edit rng) else continue
@@ -59,6 +61,8 @@ pub fn Mountain.deal(id: MountainId) -> Mountain {
 // This is none unless the summit can be reached, and the guide can map the trail with scouts to
 // spare.
 pub fn Mountain.of(id: MountainId, trail: Trail) -> Mountain? {
+  claim if result is some(mountain) { mountain.id == id }
+
   best = try best_route(trail)
   survey = try guide.survey(trail.summit(), trail.links().size, marches => trail.finish(marches))
   par = survey.scouts.size

@@ -165,6 +165,11 @@ pub data Day { start: Camp, stop: Camp, rest: Camp }
 pub fn Trail.days(self, marches: [March]) -> List<Day> {
   claim result.size == marches.size
   claim (result.last()?.rest else base_camp) == @finish(marches)
+  claim every index, day in result {
+    day.start == (if index == 0 { base_camp } else { result[index - 1].rest })
+      and day.stop == min(day.start + marches[index], @summit())
+      and day.rest == @rest(day.stop)
+  }
 
   var days = List<Day>(), camp: Camp = base_camp
   for march in marches {
