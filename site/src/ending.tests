@@ -2,7 +2,10 @@
 import test_tabs { BrowserTab, becomes_true, css, open_tab, wait }
 
 import ./app
+import ./guide
 import ./layout
+import ./mountain { Mountain, MountainId }
+import ./route
 import ./steps { camps, climb, draw, plan, scout, set_off, write }
 
 with test_tabs
@@ -111,4 +114,17 @@ test "choosing a route again plays it again" {
   expect not tab.is_visible("Day 1")
   tab.click("Your climb")
   expect tab.is_visible("Day 1")
+}
+
+test "a player who does as the guide did earns every star on a giant" {
+  trail = Mountain.deal(MountainId { grade: :giant, number: 1 }).trail
+  survey = guide.survey(35, 6, marches => trail.finish(marches)) else panic("the guide gave up")
+  tab = open_tab("/?grade=giant&number=1")
+  for marches in survey.scouts { scout(tab, marches.map(march => Int(march))) }
+  for link in survey.map.links() { draw(tab, link.from, link.to) }
+  expect tab.count(css(".comparison.fits")) == 22 and tab.count(css(".suspect")) == 0
+
+  best = route.best_route(survey.map) else panic("the guide's map has no way up")
+  climb(tab, best.map(march => Int(march)))
+  expect stars(tab) == [true, true, true] and tab.count(css(".mistake")) == 0
 }

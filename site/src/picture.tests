@@ -1,0 +1,50 @@
+// Page tests that read the drawing back, and compare it with where the camps are.
+import test_tabs { BrowserTab, css, open_blank_tab, open_tab }
+
+import ./steps { draw, plan, scout, write }
+
+with test_tabs
+
+fn position(tab: BrowserTab, camp: Int) -> Text {
+  transform = tab.attribute("Camp {camp}", "transform") else panic("the camp has no transform")
+  transform.replace("translate(", "").replace(")", "")
+}
+
+fn joins(tab: BrowserTab, selector: Str, from: Int, to: Int) -> Bool {
+  path = tab.attribute(css(selector), "d") else return false
+  path.starts_with("M {position(tab, from)} ") and path.ends_with(" {position(tab, to)}")
+}
+
+test "links and marches are drawn between the right camps" {
+  tab = open_tab("/")
+  draw(tab, 3, 8)
+  draw(tab, 12, 5)
+  write(tab, [3, 2])
+  expect joins(tab, ".rope .body", 3, 8) and joins(tab, ".slide .body", 12, 5)
+  expect joins(tab, ".trail + .route", 0, 3) and joins(tab, ".route + .route", 8, 10)
+  expect joins(tab, ".trail", 0, 14)
+}
+
+// Hills 1 and 2 have different trails, and both are quiet at camps 1 and 4.
+test "nothing in the picture gives the trail away" {
+  pictures = [1, 2].map(number => {
+    tab = open_tab("/?grade=hill&number={number}")
+    scout(tab, [1, 3])
+    expect tab.count(css(".span")) == 0
+    List.filled_by(15, camp => tab.attribute("Camp {camp}", "class"))
+  })
+
+  expect pictures[0] == pictures[1]
+}
+
+test "a finger can plan and draw" {
+  tab = open_blank_tab()
+  tab.add_touch_screen()
+  tab.resize(390, 800)
+  tab.visit("/")
+  for target in ["Camp 2", "Camp 6", "Draw a rope or slide", "Camp 6", "Camp 11"] {
+    tab.tap(target)
+  }
+
+  expect plan(tab) == ["2", "4"] and tab.texts(css(".ends")) == ["6 ↗ 11"]
+}
