@@ -1,6 +1,6 @@
 import test_tabs { css, open_tab, role }
 
-import ./steps { camps, plan, scout, write }
+import ./steps { advice, camps, plan, scout, write }
 
 with test_tabs
 
@@ -39,6 +39,12 @@ test "a camp that's out of reach adds no march, and the page says why" {
   expect tab.is_visible("A march goes 1 to 4 camps up, and your list has got to camp 3.")
 }
 
+test "days after the summit aren't marked on the mountain" {
+  tab = open_tab("/")
+  write(tab, [4, 4, 4, 4, 1])
+  expect tab.texts(css(".day")) == ["day 1", "day 2", "day 3", "day 4"]
+}
+
 test "a list holds twelve marches" {
   tab = open_tab("/")
   write(tab, List.filled(12, 1))
@@ -60,6 +66,7 @@ test "each scout sends one postcard, from the final camp" {
   scout(tab, [2, 3, 4])
   expect tab.texts(css(".greeting"))
     == ["Cleo, from the summit", "Bo, from camp 6", "Ada, from camp 10"]
+  expect tab.texts(css(".vignette text")) == ["14", "6", "10"]
   expect tab.texts(css(".marches b")) == ["2", "3", "4", "2", "4", "1", "1", "1"]
   expect tab.texts(css(".facts dd")) == ["3 days", "7"]
   expect tab.is_visible("3 sent · The old guide needed 7")
@@ -87,6 +94,7 @@ test "a double click sends one scout, and the tenth is the last" {
   for _ in 0..9 { scout(tab, [1]) }
   write(tab, [1])
   expect tab.is_disabled("No scouts left")
+  expect advice(tab).starts_with("There are no scouts left.")
 }
 
 test "the keyboard writes marches, sends scouts and takes out the pencil" {

@@ -73,6 +73,9 @@ test "the page warns of a list that falls short, and the player can think again"
   expect tab.has_text(css("dialog"), "these marches end at camp 12, short of the summit.")
   tab.click("Not yet")
   expect plan(tab) == ["4", "4", "4"] and tab.count(css(".cloud.lifted")) == 0
+  draw(tab, 4, 9)
+  tab.click("Send the last climber")
+  expect tab.has_text(css("dialog"), "these marches reach the summit in time.")
 }
 
 test "the mountain can't be drawn on afterward, even with the pencil left out" {
@@ -92,6 +95,7 @@ test "the climber meets each link before the cloud lifts, and ends at the right 
   tab.click("Ada, from camp 1")
   expect becomes_true(2s, () => tab.is_visible("A rope!")) and tab.count(css(".span")) == 1
   expect becomes_true(4s, () => tab.is_visible("Whoooa!")) and tab.count(css(".span")) == 2
+  expect tab.count(css(".rope-foot, .slide-top")) == 0
   expect not tab.is_visible("Turned back") and tab.count(css(".cloud.lifted")) == 0
   wait(3s)
   expect tab.is_visible("Turned back") and tab.count(css(".cloud.lifted")) == 1

@@ -66,6 +66,9 @@ test "a link that's left half drawn is forgotten" {
   tab.click("Camp 6")
   tab.hover("Camp 12")
   expect tab.attribute(css(".span.preview"), "aria-label") == "rope from 6 to 12"
+  tab.click("Camp 6")
+  expect advice(tab) == "Pick the camp where you think it begins."
+  tab.click("Camp 7")
   tab.click("Stop drawing")
   tab.click("Camp 3")
   expect tab.count(css(".span")) == 0 and plan(tab) == ["3"]

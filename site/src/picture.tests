@@ -1,5 +1,5 @@
 // Page tests that read the drawing back, and compare it with where the camps are.
-import test_tabs { BrowserTab, css, open_blank_tab, open_tab }
+import test_tabs { BrowserTab, css, open_blank_tab, open_tab, wait }
 
 import ./steps { draw, plan, scout, write }
 
@@ -47,4 +47,12 @@ test "a finger can plan and draw" {
   }
 
   expect plan(tab) == ["2", "4"] and tab.texts(css(".ends")) == ["6 ↗ 11"]
+}
+
+test "the climber stands where the plan has got to" {
+  tab = open_tab("/")
+  write(tab, [4])
+  wait(1s)
+  (climber, camp) = (tab.bounding_box(css(".figure")), tab.bounding_box(css(".on-route .disc")))
+  expect climber.overlaps(camp)
 }
