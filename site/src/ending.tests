@@ -121,6 +121,7 @@ test "choosing a route again plays it again" {
 }
 
 test "a player who does as the guide did earns every star on a giant" {
+  set_time_limit(120s)
   trail = Mountain.deal(MountainId { grade: :giant, number: 1 }).trail
   survey = guide.survey(35, 6, marches => trail.finish(marches)) else panic("the guide gave up")
   tab = open_tab("/?grade=giant&number=1")

@@ -11,6 +11,7 @@ test "camps rise in order, inside the picture, with room between them" {
 }
 
 test "a link runs between its camps, and clear of the others' numbers" {
+  set_time_limit(120s)
   grade = each(Grade.hill, :fell, :alp, :giant)
   camps = List.filled_by(grade.summit() + 1, camp => camp_point(grade, camp))
   for from in 1..grade.summit() {

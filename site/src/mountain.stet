@@ -71,8 +71,8 @@ pub fn Mountain.of(id: MountainId, trail: Trail) -> Mountain? {
   Mountain { id, trail, deadline: best.size, best, par }
 }
 
-// The deadline needs a rope, and can't be met by just marching flat out. Nor is the mountain much
-// easier than others of its grade.
+// The deadline needs a rope, and can't be met by just marching flat out. Nor is the last climb much
+// shorter, or the map much quicker to make, than others of its grade.
 fn Mountain.is_worth_climbing(self) -> Bool {
   days_on_foot = @trail.summit().ceil_div(longest_march)
   flat_out: List<March> = List.filled(@deadline, longest_march)
