@@ -2,7 +2,7 @@
 import json { Json }
 
 import ./mountain { Mountain, MountainId }
-import ./trail { Camp, Link, March, Trail, longest_list }
+import ./trail { Camp, Link, March, Trail, base_camp, chains_end_at_the_cut, longest_list }
 
 pub type Move = scout(List<March>) | draw(Link) | erase(Camp) | climb(List<March>)
 pub Move is Json
@@ -50,8 +50,16 @@ pub fn Game.can_scout(self, marches: [March]) -> Bool {
 pub fn Game.can_climb(self, marches: [March]) -> Bool {
   // However the scouting has gone, the best route is still open to the last climber.
   claim if @last_climb is none and marches == @mountain.best { result }
+  claim result == (@last_climb is none and 1 <= marches.size <= @mountain.deadline)
 
   not @is_over() and 1 <= marches.size <= @deadline()
+}
+
+// A link may be drawn if it's on the trail, and wouldn't bring a climber back to its start.
+spec fn can_draw(map: Trail, link: Link) -> Bool {
+  base_camp < link.from < map.summit()
+    and link.to <= map.summit()
+    and not map.leads_to(link.to, link.from)
 }
 
 // Returns false if the move isn't allowed.
@@ -61,6 +69,8 @@ pub fn Game.play(edit self, move: Move) -> Bool {
   claim if old @is_over() { not result }
   claim if move is :scout(marches) { result == old @can_scout(marches) }
   claim if move is :climb(marches) { result == old @can_climb(marches) }
+  claim if move is :draw(link) { result == (not old @is_over() and can_draw(old @map, link)) }
+  claim if move is :erase(_) { result == not old @is_over() }
 
   // A scout sends just one postcard, and no postcard is ever lost.
   claim @postcards
@@ -72,6 +82,18 @@ pub fn Game.play(edit self, move: Move) -> Bool {
 
   claim @last_climb == if result and move is :climb(marches) { marches } else { old @last_climb }
 
+  // Drawing or erasing changes the link at one camp, and nothing else touches the map.
+  claim if move is :scout(_) | :climb(_) { identical(@map, old @map) }
+  claim if result {
+    every camp in 0..=@map.summit() {
+      @map.next(camp) == match move {
+        :draw(link) if link.from == camp => link.to
+        :erase(from) if from == camp => camp
+        else => old @map.next(camp)
+      }
+    }
+  }
+
   if @is_over() { return false }
 
   match move {
@@ -81,6 +103,7 @@ pub fn Game.play(edit self, move: Move) -> Bool {
     }
     :draw(link) => {
       var map = @map.without(link.from)
+      proof if link.to <= map.summit() { chains_end_at_the_cut(@map, map, link.from, link.to) }
       if not map.add(link) { return false }
       @map = map
     }

@@ -31,6 +31,13 @@ test "drawing from a camp again moves its link, unless that would loop" {
   expect game.play(:erase(2)) and game.map.links() == [Link { from: 10, to: 2 }]
 }
 
+test "a link that's off the trail is refused, and the one that it would replace stays" {
+  var game = hill_after([draw(2, 9)])
+  (from, to) = each((2, 15), (2, 2), (0, 5), (14, 5), (15, 5))
+  expect not game.play(draw(from, to))
+  expect game.map.links() == [Link { from: 2, to: 9 }]
+}
+
 test "there's a star for the summit, one for a true map, and one for mapping it within par" {
   true_map: List<Move> = [draw(2, 9), draw(13, 6)]
   win: List<Move> = [:climb([2, 2, 3])]

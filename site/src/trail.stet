@@ -63,6 +63,13 @@ pub fn Trail.rest(self, camp: Camp) -> Camp {
 // The links, from the lowest start to the highest.
 pub fn Trail.links(self) -> List<Link> {
   claim every link in result { link.from != link.to and link.to == @next(link.from) }
+  claim every from in 0..=@summit() {
+    @is_quiet(from) or result.has(Link { from, to: @next(from) })
+  }
+
+  claim every later in 0..result.size {
+    every earlier in 0..later { result[earlier].from < result[later].from }
+  }
 
   var links = List<Link>()
   for from, site in @sites {
@@ -87,6 +94,14 @@ pub fn Trail.chain(self, camp: Camp) -> List<Link> {
   }
 
   chain
+}
+
+// Whether a climber whose march ends at `from` is at `camp` at some point that night.
+pub spec fn Trail.leads_to(self, from: Camp, camp: Camp) -> Bool {
+  require from <= @summit()
+  decreases @sites[from].hops
+
+  from == camp or (not @is_quiet(from) and @leads_to(@next(from), camp))
 }
 
 // Adds a link, unless it's off the trail, its camp already has one, or it would close a loop. None
@@ -116,15 +131,50 @@ pub fn Trail.add(edit self, link: Link) -> Bool {
 
 // The same trail, without the link that begins at this camp.
 pub fn Trail.without(self, camp: Camp) -> Trail {
+  claim never panics except [Trail.add]
   claim result.summit() == @summit()
+  claim every other in 0..=@summit() {
+    result.next(other) == if other == camp { other } else { @next(other) }
+  }
 
   var trail = Trail(@summit())
-  for link in @links() {
+  links = @links()
+  for done, link in links {
+    invariant trail.summit() == @summit() and every other in 0..=@summit() {
+      trail.next(other)
+        == if other != camp and links[..done].has(Link { from: other, to: @next(other) }) {
+          @next(other)
+        } else {
+          other
+        }
+    }
+
+    // A chain on the new trail is part of one on the old, so it can't come back to its start.
+    invariant every other in 0..=@summit() {
+      @sites[trail.sites[other].rest].hops <= @sites[other].hops
+    }
+
     if link.from == camp { continue }
+    prove trail.is_quiet(link.from) and base_camp < link.from < @summit()
+    prove @sites[link.to].hops < @sites[link.from].hops
+    prove trail.sites[link.to].rest != link.from
     if not trail.add(link) { panic("taking a link away can't make a loop") }
   }
 
   trail
+}
+
+// Once a camp's link is taken away, the chains that end there are those that led to it.
+pub proof fn chains_end_at_the_cut(whole: Trail, cut: Trail, camp: Camp, from: Camp) {
+  require cut.summit() == whole.summit() and from <= whole.summit()
+  require every other in 0..=whole.summit() {
+    cut.next(other) == if other == camp { other } else { whole.next(other) }
+  }
+
+  decreases whole.sites[from].hops
+  claim (cut.rest(from) == camp) == whole.leads_to(from, camp)
+
+  if not whole.is_quiet(from) { chains_end_at_the_cut(whole, cut, camp, whole.next(from)) }
 }
 
 // Where a march ends, before any link acts. Nobody marches past the summit.
