@@ -137,6 +137,39 @@ pub fn Game.ending(self) -> Ending? {
       and if ending.has_summited { marches.size == @mountain.deadline }
   }
 
+  // What's shown is this mountain, and the climb that was really made.
+  claim if result is some(ending) {
+    identical(ending.trail, @mountain.trail)
+      and ending.best == @mountain.best
+      and @last_climb == ending.marches
+  }
+
+  // The second star is for a true map, and the third for making it within par.
+  claim if result is some(ending) {
+    ending.is_mapped
+      == every camp in 0..=@map.summit() { @map.rest(camp) == @mountain.trail.rest(camp) }
+  }
+
+  claim if result is some(ending) {
+    ending.is_up_to_par == (ending.is_mapped and @postcards.size <= @mountain.par)
+  }
+
+  // A drawn link is a mistake if nothing begins there, or the real chain ends somewhere else.
+  claim if result is some(ending) {
+    every link: Link {
+      ending.mistakes.has(link)
+        == (@map.links().has(link)
+          and (@mountain.trail.is_quiet(link.from)
+            or @mountain.trail.rest(link.from) != @mountain.trail.rest(link.to)))
+    }
+  }
+
+  // Nobody is told that a real link is wrong, or that a map which earned its star has a mistake.
+  claim if result is some(ending) {
+    (every link in ending.mistakes { @mountain.trail.next(link.from) != link.to })
+      and if ending.is_mapped { ending.mistakes.is_empty() }
+  }
+
   marches = try @last_climb
   trail = @mountain.trail
   is_mapped = @map.acts_like(trail)
@@ -157,5 +190,10 @@ fn is_real(link: Link, trail: Trail) -> Bool {
 }
 
 pub fn Ending.stars(self) -> Int {
+  claim result
+    == (if @has_summited { 1 } else { 0 })
+      + (if @is_mapped { 1 } else { 0 })
+      + (if @is_up_to_par { 1 } else { 0 })
+
   [@has_summited, @is_mapped, @is_up_to_par].count(is_earned => is_earned)
 }

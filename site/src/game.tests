@@ -63,3 +63,12 @@ test "a true link is no mistake, even if the rest of its chain was missed" {
   ending = Game.replay(alp, [draw(5, each(14, 9)), draw(12, 4), :climb([1])]).ending()
   expect ending?.mistakes == [Link { from: 12, to: 4 }]
 }
+
+test "a chain earns the map's star link by link or as one link, but not if it's left half drawn" {
+  alp = Mountain.deal(MountainId { grade: :alp, number: 1 })
+  others = alp.trail.links().filter(link => link.from != 5).map(link => Move.draw(link))
+  (more, is_mapped): (List<Move>, Bool) =
+    each(([draw(5, 14)], true), ([draw(5, 9)], true), ([draw(5, 14), :erase(14)], false))
+  ending = Game.replay(alp, others + more + [:climb([1])]).ending()
+  expect ending?.is_mapped == is_mapped and ending?.mistakes == []
+}

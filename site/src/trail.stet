@@ -208,6 +208,41 @@ pub fn Trail.acts_like(self, other: Trail) -> Bool {
   @sites.map(site => site.rest) == other.sites.map(site => site.rest)
 }
 
+// No list of marches can tell a true map from the trail, so a route that's planned on it works.
+pub proof fn a_true_map_foretells_every_climb(
+  map: Trail,
+  truth: Trail,
+  marches: [March],
+  from: Camp,
+) {
+  require map.acts_like(truth)
+  claim map.finish(marches, from: from) == truth.finish(marches, from: from)
+
+  if marches.size > 0 {
+    a_true_map_foretells_every_climb(map, truth, marches[1..], map.after(from, marches[0]))
+  }
+}
+
+// A player who draws exactly the trail's links has a true map, in whatever order they were drawn.
+pub proof fn the_same_links_make_a_true_map(map: Trail, truth: Trail) {
+  require map.summit() == truth.summit()
+  require every camp in 0..=truth.summit() { map.next(camp) == truth.next(camp) }
+  claim map.acts_like(truth)
+
+  prove every camp in 0..=truth.summit() { map.rest(camp) == truth.rest(camp) } by {
+    the_same_links_end_alike(map, truth, camp)
+  }
+}
+
+proof fn the_same_links_end_alike(map: Trail, truth: Trail, from: Camp) {
+  require map.summit() == truth.summit() and from <= truth.summit()
+  require every camp in 0..=truth.summit() { map.next(camp) == truth.next(camp) }
+  decreases truth.sites[from].hops
+  claim map.rest(from) == truth.rest(from)
+
+  if not truth.is_quiet(from) { the_same_links_end_alike(map, truth, truth.next(from)) }
+}
+
 // One day of a climb, which marches from `start` to `stop` and spends the night at `rest`.
 pub data Day { start: Camp, stop: Camp, rest: Camp }
 
