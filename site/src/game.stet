@@ -22,14 +22,44 @@ pub type Game {
   claim @map.summit() == @mountain.trail.summit()
 
 pub fn Game.new(mountain: Mountain) -> Game {
+  claim identical(result.mountain, mountain)
+  claim result.postcards.is_empty() and result.last_climb is none
+  claim every camp in 0..=result.map.summit() { result.map.is_quiet(camp) }
+
   Game { map: Trail(mountain.trail.summit()), mountain }
 }
 
 // The game after these moves, leaving out any that are refused.
 pub fn Game.replay(mountain: Mountain, moves: [Move]) -> Game {
+  claim identical(result.mountain, mountain)
+  claim identical(result, played_out(mountain, moves))
+
   var game = Game(mountain)
-  for move in moves { _ = game.play(move) }
+  for done, move in moves {
+    invariant identical(game, played_out(mountain, moves[..done]))
+
+    _ = game.play(move)
+  }
+
   game
+}
+
+// A new game, in which each of these moves has been played in turn.
+pub spec fn played_out(mountain: Mountain, moves: [Move]) -> Game {
+  last = moves.last() else return Game(mountain)
+  played_out(mountain, moves[..moves.size - 1]).after(last)
+}
+
+// A claim can't call `play`, which edits its game, so these two say what it would do.
+pub fn Game.after(self, move: Move) -> Game {
+  var game = copy self
+  _ = game.play(move)
+  game
+}
+
+pub fn Game.accepts(self, move: Move) -> Bool {
+  var game = copy self
+  game.play(move)
 }
 
 pub fn Game.id(self) -> MountainId { @mountain.id }

@@ -2,7 +2,7 @@
 // rules, so nothing that's saved gives the trail away.
 import json { Json }
 
-import ./game { Game, Move }
+import ./game { Game, Move, Postcard }
 import ./mountain { Grade, Mountain, MountainId, Number, last_number }
 
 pub type Stars = Int where 0 <= it <= 3
@@ -21,10 +21,39 @@ pub fn Logbook.moves(self, id: MountainId) -> List<Move> { @entry(id)?.moves els
 
 // Returns false, and records nothing, if the rules refuse the move.
 pub fn Logbook.record(edit self, mountain: Mountain, move: Move) -> Bool {
+  spec before = Game.replay(mountain, old @moves(mountain.id))
+  claim result == before.accepts(move)
   claim if not result { identical(self, old self) }
+
+  // The move is written after the others, and replaying them gives the game that it led to.
+  claim if result { @moves(mountain.id) == old @moves(mountain.id) + [move] }
+  claim if Game.replay(mountain, @moves(mountain.id)) returns now {
+    identical(now, before.after(move))
+  }
+
+  // There's no second try at the summit, and no scout goes without their postcard being kept.
+  claim if before.is_over() { not result }
+  claim if result
+      and move is :scout(marches)
+      and Game.replay(mountain, @moves(mountain.id)) returns now {
+    now.postcards == before.postcards + [Postcard { marches, camp: mountain.trail.finish(marches) }]
+  }
+
+  // The mountain's one entry comes last, and has the game's own result.
+  claim if result {
+    @entries.last() is some(entry)
+      and @entry(mountain.id) == entry
+      and match before.after(move).ending() {
+        some(ending) => entry.outcome is some(outcome)
+          and outcome.has_summited == ending.has_summited
+          and outcome.stars == ending.stars()
+        none => entry.outcome is none
+      }
+  }
 
   // No other mountain's game is lost.
   claim every entry in old @entries { entry.id == mountain.id or @entries.has(entry) }
+  claim every id: MountainId { id == mountain.id or @entry(id) == old @entry(id) }
 
   moves = @moves(mountain.id)
   var game = Game.replay(mountain, moves)
