@@ -31,6 +31,10 @@ pub fn Game.new(mountain: Mountain) -> Game {
 
 // The game after these moves, leaving out any that are refused.
 pub fn Game.replay(mountain: Mountain, moves: [Move]) -> Game {
+  // No saved moves can crash the page or hang it, even if they were written by hand.
+  claim never panics except ["deep recursion"]
+  claim terminates
+
   claim identical(result.mountain, mountain)
   claim identical(result, played_out(mountain, moves))
 
@@ -160,6 +164,8 @@ pub data Ending {
 }
 
 pub fn Game.ending(self) -> Ending? {
+  claim never panics except ["deep recursion"]
+
   // The trail is given out only once the last climber has gone.
   claim (result is none) == (@last_climb is none)
   claim if result is some(ending) and @last_climb is some(marches) {

@@ -27,16 +27,13 @@ pub fn Logbook.record(edit self, mountain: Mountain, move: Move) -> Bool {
 
   // The move is written after the others, and replaying them gives the game that it led to.
   claim if result { @moves(mountain.id) == old @moves(mountain.id) + [move] }
-  claim if Game.replay(mountain, @moves(mountain.id)) returns now {
-    identical(now, before.after(move))
-  }
+  claim identical(Game.replay(mountain, @moves(mountain.id)), before.after(move))
 
   // There's no second try at the summit, and no scout goes without their postcard being kept.
   claim if before.is_over() { not result }
-  claim if result
-      and move is :scout(marches)
-      and Game.replay(mountain, @moves(mountain.id)) returns now {
-    now.postcards == before.postcards + [Postcard { marches, camp: mountain.trail.finish(marches) }]
+  claim if result and move is :scout(marches) {
+    Game.replay(mountain, @moves(mountain.id)).postcards
+      == before.postcards + [Postcard { marches, camp: mountain.trail.finish(marches) }]
   }
 
   // The mountain's one entry comes last, and has the game's own result.

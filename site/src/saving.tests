@@ -1,5 +1,5 @@
 // Page tests for addresses, and for games that outlast the page.
-import test_tabs { css, open_tab, wait }
+import test_tabs { css, open_blank_tab, open_tab, wait }
 
 import ./app
 import ./steps { camps, climb, draw, plan, scout, set_off, write }
@@ -90,6 +90,24 @@ test "the game goes on when nothing can be saved, or what was saved is damaged" 
   scout(tab, [1])
   scout(tab, [2])
   expect tab.texts(css(".greeting")) == ["Bo, from camp 9", "Ada, from camp 1"]
+}
+
+test "saved moves that were written by hand still have to keep the rules" {
+  moves = [
+    `{"scout":[]}`, `{"scout":[2]}`, `{"draw":{"from":3,"to":99}}`, `{"draw":{"from":3,"to":8}}`,
+    `{"draw":{"from":8,"to":3}}`, `{"erase":99}`, `{"climb":[4,4,4,4]}`, `{"climb":[1]}`,
+    `{"climb":[2,3,4]}`, `{"scout":[1]}`, `{"erase":3}`,
+  ]
+  tab = open_blank_tab()
+  tab.store(
+    :local,
+    "logbook",
+    `{"entries":[{"id":{"grade":"hill","number":1},"moves":[` + moves.join(",") + `]}]}`,
+  )
+  tab.visit("/?grade=hill&number=1")
+  expect tab.texts(css(".greeting")) == ["Ada, from camp 9"]
+    and tab.texts(css(".ends")) == ["3 ↗ 8"]
+  expect tab.is_visible("Turned back") and camps(tab, ".on-route") == ["1"]
 }
 
 test "the logbook lists each mountain, newest first, and leads back to it" {

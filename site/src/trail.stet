@@ -33,6 +33,8 @@ pub type Trail { sites: List<Site> }
   }
   // A chain is followed to its very end.
   claim every site in @sites { @sites[site.rest].next == site.rest }
+  // A chain is shorter than the number of camps that share its end, so `hops` can't overflow.
+  claim every site in @sites { site.hops < @sites.count(other => other.rest == site.rest) }
   claim @sites[base_camp].next == base_camp and @sites[@sites.size - 1].next == @sites.size - 1
 
 // A trail with no slides or ropes.
@@ -108,6 +110,7 @@ pub spec fn Trail.leads_to(self, from: Camp, camp: Camp) -> Bool {
 // can begin at base camp or the summit.
 pub fn Trail.add(edit self, link: Link) -> Bool {
   spec is_on_trail = base_camp < link.from < old @summit() and link.to <= old @summit()
+  claim never panics
   claim result == (is_on_trail and old @is_quiet(link.from) and old @rest(link.to) != link.from)
   claim if result { @next(link.from) == link.to } else { identical(self, old self) }
   claim @summit() == old @summit()
@@ -131,7 +134,7 @@ pub fn Trail.add(edit self, link: Link) -> Bool {
 
 // The same trail, without the link that begins at this camp.
 pub fn Trail.without(self, camp: Camp) -> Trail {
-  claim never panics except [Trail.add]
+  claim never panics
   claim result.summit() == @summit()
   claim every other in 0..=@summit() {
     result.next(other) == if other == camp { other } else { @next(other) }
