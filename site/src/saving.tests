@@ -2,6 +2,7 @@
 import test_tabs { css, open_blank_tab, open_tab, wait }
 
 import ./app
+import ./mountain { Grade, Mountain, MountainId }
 import ./steps { camps, climb, draw, plan, scout, set_off, write }
 
 with test_tabs
@@ -90,6 +91,42 @@ test "the game goes on when nothing can be saved, or what was saved is damaged" 
   scout(tab, [1])
   scout(tab, [2])
   expect tab.texts(css(".greeting")) == ["Bo, from camp 9", "Ada, from camp 1"]
+}
+
+// This is the text that players already have, so a later version has to go on reading it.
+const first_logbook = """
+  \{"entries":[
+    \{"id":\{"grade":"hill","number":1},"moves":[\{"scout":[2,4]},\{"draw":\{"from":2,"to":9}},
+      \{"draw":\{"from":13,"to":6}},\{"climb":[2,3,4]}],"outcome":\{"has_summited":true,"stars":3}},
+    \{"id":\{"grade":"alp","number":1},"moves":[\{"scout":[3,2]},\{"draw":\{"from":3,"to":9}},
+      \{"erase":3},\{"draw":\{"from":5,"to":9}}]}
+  ]}
+  """
+
+test "games that the first version saved carry on where they were" {
+  tab = open_blank_tab()
+  tab.store(:local, "logbook", first_logbook)
+  tab.visit("/")
+  expect tab.address() == "/?grade=alp&number=1"
+  expect tab.texts(css(".greeting")) == ["Ada, from camp 9"]
+    and tab.texts(css(".ends")) == ["5 ↗ 9"]
+  tab.visit("/?grade=hill&number=1")
+  expect tab.texts(css(".greeting")) == ["Ada, from camp 6"] and tab.count(css(".earned")) == 3
+}
+
+// mountain.tests pins the dealing as native code, and the page deals in JavaScript.
+test "the page deals the mountains that are pinned" {
+  id = MountainId { grade: each(Grade.hill, :fell, :alp, :giant), number: each(500, 999) }
+  mountain = Mountain.deal(id)
+  tab = open_tab("/?grade={id.grade.name}&number={id.number}")
+  climb(tab, [1])
+  expect tab.count(css(".span.real")) == mountain.trail.links().size
+  for link in mountain.trail.links() {
+    expect tab.count(css(".span.real[aria-label$=' from {link.from} to {link.to}']")) == 1
+  }
+
+  expect tab.is_visible("Reach the summit in {mountain.deadline} days")
+  expect tab.has_text(css(".debrief"), "Do that with {mountain.par} scouts or fewer")
 }
 
 test "saved moves that were written by hand still have to keep the rules" {
