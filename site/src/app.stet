@@ -5,6 +5,8 @@ import widgets/tooltips
 
 import ./address
 import ./debrief { Debrief }
+import ./game { Game }
+import ./mountain { Mountain }
 import ./help { Briefing }
 import ./keys
 import ./masthead { Masthead }
@@ -15,6 +17,14 @@ import ./planner { Planner }
 import ./play
 import ./postcards { Postcards }
 import ./words
+
+// Only play.stet has the mountain. No view can deal it again, or try a move on a copy of the game
+// to see what would happen.
+claim never uses Mountain.deal except [play.mountain]
+claim never uses Game.play except [play.saved_game, play.make]
+
+// The page saves only by making a move.
+claim never uses Storage.set except [play.make]
 
 // An address that names no mountain is replaced by one that does.
 task follow_address {

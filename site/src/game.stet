@@ -55,13 +55,13 @@ pub spec fn played_out(mountain: Mountain, moves: [Move]) -> Game {
 }
 
 // A claim can't call `play`, which edits its game, so these two say what it would do.
-pub fn Game.after(self, move: Move) -> Game {
+pub spec fn Game.after(self, move: Move) -> Game {
   var game = copy self
   _ = game.play(move)
   game
 }
 
-pub fn Game.accepts(self, move: Move) -> Bool {
+pub spec fn Game.accepts(self, move: Move) -> Bool {
   var game = copy self
   game.play(move)
 }
@@ -232,4 +232,27 @@ pub fn Ending.stars(self) -> Int {
       + (if @is_up_to_par { 1 } else { 0 })
 
   [@has_summited, @is_mapped, @is_up_to_par].count(is_earned => is_earned)
+}
+
+// Whether two games agree in all that the player has been told, whatever their trails are.
+spec fn look_alike(a: Game, b: Game) -> Bool {
+  a.id() == b.id()
+    and a.deadline() == b.deadline()
+    and a.par() == b.par()
+    and a.postcards == b.postcards
+    and identical(a.map, b.map)
+    and a.last_climb == b.last_climb
+}
+
+// Nothing but a postcard tells one trail from another. Neither a count nor a refusal does, so a
+// player can't find a link by trying to draw it.
+pub proof fn only_postcards_tell(a: Game, b: Game, move: Move, marches: [March]) {
+  require look_alike(a, b)
+  claim a.scouts_left() == b.scouts_left() and a.is_over() == b.is_over()
+  claim a.can_scout(marches) == b.can_scout(marches)
+    and a.can_climb(marches) == b.can_climb(marches)
+  claim a.accepts(move) == b.accepts(move)
+  claim if a.after(move).postcards == b.after(move).postcards {
+    look_alike(a.after(move), b.after(move))
+  }
 }

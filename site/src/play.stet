@@ -23,7 +23,7 @@ pub live logbook = @saved.value
 
 pub var id = address.mountain() else @logbook.resume()
 live mountain = Mountain.deal(@id)
-pub live game = Game.replay(@mountain, @logbook.moves(@id))
+pub live game = saved_game()
 
 pub var steps: List<Step> = []
 var steps_written = 0
@@ -48,6 +48,9 @@ pub live ending = if @is_climbing { none } else { @game.ending() }
 pub live known_trail = @ending?.trail else @game.map
 pub live verdicts = evidence.verdicts(@game.map, @game.postcards)
 pub live shown_days = @known_trail.days(shown_marches())
+
+// This is a function so that a claim in app.stet can name it.
+fn saved_game() -> Game { Game.replay(@mountain, @logbook.moves(@id)) }
 
 pub fn shown_marches() -> List<March> {
   match @shown {
