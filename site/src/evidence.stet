@@ -1,6 +1,6 @@
 // What the postcards say about the player's map. None of this looks at the hidden trail.
 import ./game { Postcard }
-import ./trail { Camp, March, Trail, base_camp }
+import ./trail { Camp, March, Trail, a_true_map_foretells_every_climb, base_camp }
 
 pub fn fits(map: Trail, postcard: Postcard) -> Bool {
   map.finish(postcard.marches) == postcard.camp
@@ -9,6 +9,10 @@ pub fn fits(map: Trail, postcard: Postcard) -> Bool {
 // The camps where these marches end, if the map is right.
 fn stops(map: Trail, marches: [March], from: Camp = base_camp) -> List<Camp> {
   claim every camp in result { camp <= map.summit() }
+  claim result.size == marches.size
+  claim every day, camp in result {
+    camp == min(map.finish(marches[..day], from: from) + marches[day], map.summit())
+  }
 
   march = marches.first() else return []
   [map.stop(from, march)] + stops(map, marches[1..], from: map.after(from, march))
@@ -33,6 +37,19 @@ pub type Verdict = untried | checked | suspect
 
 // A verdict for each camp.
 pub fn verdicts(map: Trail, postcards: [Postcard]) -> List<Verdict> {
+  claim result.size == map.summit() + 1
+
+  // A camp is marked only if a postcard gives a reason.
+  claim every camp, verdict in result {
+    match verdict {
+      :checked => any card in postcards { fits(map, card) and stops(map, card.marches).has(camp) }
+      :suspect => any card in postcards {
+        not fits(map, card) and stops(map, card.marches).has(camp)
+      }
+      :untried => true
+    }
+  }
+
   var verdicts = List.filled(map.summit() + 1, Verdict.untried)
   for postcard in postcards {
     // A card from the summit checks nothing, since an unknown rope may have got its scout there
@@ -48,6 +65,17 @@ pub fn verdicts(map: Trail, postcards: [Postcard]) -> List<Verdict> {
   }
 
   verdicts
+}
+
+// A player who has the trail right is never sent looking for a mistake.
+pub proof fn a_true_map_has_no_suspects(map: Trail, truth: Trail, postcards: [Postcard]) {
+  require map.acts_like(truth)
+  require every card in postcards { card.camp == truth.finish(card.marches) }
+  claim not verdicts(map, postcards).has(:suspect)
+
+  prove every card in postcards { fits(map, card) } by {
+    a_true_map_foretells_every_climb(map, truth, card.marches, base_camp)
+  }
 }
 
 // The stops that haven't been checked. If they all have, then one of the checks was fooled.
