@@ -1,3 +1,7 @@
+import ./guide
+import ./mountain { Grade, last_number }
+import ./route
+
 // Hill 1 has a rope from 2 to 9 and a slide from 13 to 6. Its deadline is 3, and its par is 7.
 fn hill_after(moves: [Move]) -> Game {
   Game.replay(Mountain.deal(MountainId { grade: :hill, number: 1 }), moves)
@@ -71,4 +75,22 @@ test "a chain earns the map's star link by link or as one link, but not if it's 
     each(([draw(5, 14)], true), ([draw(5, 9)], true), ([draw(5, 14), :erase(14)], false))
   ending = Game.replay(alp, others + more + [:climb([1])]).ending()
   expect ending?.is_mapped == is_mapped and ending?.mistakes == []
+}
+
+// The guide learns only what the game's own postcards say, and plans the climb on her own map.
+test "every mountain can be won with three stars, and two scouts to spare" {
+  set_time_limit(120s)
+  grade = each(Grade.hill, :fell, :alp, :giant)
+  for number in 1..=last_number {
+    var game = Game(Mountain.deal(MountainId { grade, number }))
+    survey = guide.survey(grade.summit(), grade.ropes + grade.slides, marches => {
+      expect game.play(:scout(marches))
+      game.postcards[game.postcards.size - 1].camp
+    }) else panic("the guide gave up")
+
+    for link in survey.map.links() { expect game.play(:draw(link)) }
+    expect game.play(:climb(route.best_route(game.map) else []))
+    expect game.ending()?.stars() == 3
+    expect game.postcards.size == game.par() and game.scouts_left() >= 2
+  }
 }
