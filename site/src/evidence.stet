@@ -37,6 +37,7 @@ pub type Verdict = untried | checked | suspect
 
 // A verdict for each camp.
 pub fn verdicts(map: Trail, postcards: [Postcard]) -> List<Verdict> {
+  claim never panics except ["deep recursion"]
   claim result.size == map.summit() + 1
 
   // A camp is marked only if a postcard gives a reason.
