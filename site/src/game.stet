@@ -54,14 +54,15 @@ pub spec fn played_out(mountain: Mountain, moves: [Move]) -> Game {
   played_out(mountain, moves[..moves.size - 1]).after(last)
 }
 
-// A claim can't call `play`, which edits its game, so these two say what it would do.
-pub spec fn Game.after(self, move: Move) -> Game {
+// A claim can't call `play`, which edits its game, so these two say what it would do. They aren't
+// spec functions, since the prover can't follow one into code that builds a list.
+pub fn Game.after(self, move: Move) -> Game {
   var game = copy self
   _ = game.play(move)
   game
 }
 
-pub spec fn Game.accepts(self, move: Move) -> Bool {
+pub fn Game.accepts(self, move: Move) -> Bool {
   var game = copy self
   game.play(move)
 }
