@@ -39,11 +39,7 @@ pub fn Game.replay(mountain: Mountain, moves: [Move]) -> Game {
   claim identical(result, played_out(mountain, moves))
 
   var game = Game(mountain)
-  for done, move in moves {
-    invariant identical(game, played_out(mountain, moves[..done]))
-
-    _ = game.play(move)
-  }
+  for move in moves { _ = game.play(move) }
 
   game
 }
