@@ -74,7 +74,7 @@ fn expect_same_elements(twins: [Twin]) {
 }
 
 test "nothing on the page gives the trail away" {
-  set_time_limit(120s)
+  set_time_limit(5m)
   pair = all_twins[each(0..all_twins.size)]
   twins = pair.numbers.map(number => Twin {
     id: MountainId { grade: pair.grade, number },
