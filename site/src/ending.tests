@@ -44,6 +44,15 @@ test "a climber who trusts a wrong map slides, and the true trail is shown" {
   expect camps(tab, ".rope-foot") == ["2"] and camps(tab, ".slide-top") == ["13"]
 }
 
+// Alp 1 has a rope from 5 to 14, where a slide goes down to 9.
+test "a rope that's drawn backward, as a slide, is marked wrong" {
+  tab = open_tab("/?grade=alp&number=1")
+  draw(tab, 14, 5)
+  climb(tab, [1])
+  expect tab.texts(css(".mark")) == ["wrong"]
+  expect tab.attribute(css(".span.mistaken"), "aria-label") == "slide from 14 to 5"
+}
+
 test "afterward, each route is shown as it really goes" {
   tab = open_tab("/")
   scout(tab, [1, 1, 1])
