@@ -203,6 +203,13 @@ pub fn Game.ending(self) -> Ending? {
       and if ending.is_mapped { ending.mistakes.is_empty() }
   }
 
+  // Nor is anyone told that a link is right, if their map is wrong and no climber goes that way.
+  claim if result is some(ending) and not ending.is_mapped {
+    every link in @map.links() {
+      ending.mistakes.has(link) or @mountain.trail.leads_to(link.from, link.to)
+    }
+  }
+
   marches = try @last_climb
   trail = @mountain.trail
   is_mapped = @map.acts_like(trail)
