@@ -187,13 +187,14 @@ pub fn Game.ending(self) -> Ending? {
     ending.is_up_to_par == (ending.is_mapped and @postcards.size <= @mountain.par)
   }
 
-  // A drawn link is a mistake if nothing begins there, or the real chain ends somewhere else.
+  // Unless the map is true, a drawn link is a mistake if the real chain from its start misses its
+  // end.
   claim if result is some(ending) {
     every link: Link {
       ending.mistakes.has(link)
         == (@map.links().has(link)
-          and (@mountain.trail.is_quiet(link.from)
-            or @mountain.trail.rest(link.from) != @mountain.trail.rest(link.to)))
+          and not ending.is_mapped
+          and not @mountain.trail.leads_to(link.from, link.to))
     }
   }
 
@@ -217,16 +218,20 @@ pub fn Game.ending(self) -> Ending? {
     trail,
     best: @mountain.best,
     marches,
-    mistakes: @map.links().filter(link => not is_real(link, trail)),
+    mistakes: @map.links().filter(link => not is_mapped and not is_real(link, trail)),
     has_summited: trail.finish(marches) == trail.summit(),
     is_mapped,
     is_up_to_par: is_mapped and @postcards.size <= @par(),
   }
 }
 
-// A chain may be drawn link by link, or as one link to its end.
+// A link may be drawn to its own end, or straight to any later camp in its chain.
 fn is_real(link: Link, trail: Trail) -> Bool {
-  not trail.is_quiet(link.from) and trail.rest(link.from) == trail.rest(link.to)
+  require link.from != link.to and link.from <= trail.summit()
+  claim result == trail.leads_to(link.from, link.to)
+  claim if trail.next(link.from) == link.to { result }
+
+  trail.chain(link.from).any(step => step.to == link.to)
 }
 
 pub fn Ending.stars(self) -> Int {

@@ -68,6 +68,14 @@ test "a true link is no mistake, even if the rest of its chain was missed" {
   expect ending?.mistakes == [Link { from: 12, to: 4 }]
 }
 
+test "a link that runs back up its chain is a mistake, unless the whole map is true" {
+  alp = Mountain.deal(MountainId { grade: :alp, number: 1 })
+  others: List<Move> = [draw(4, 12), draw(16, 11), draw(22, 17)]
+  backward: List<Move> = [draw(14, 5), draw(5, 9), :climb([1])]
+  expect Game.replay(alp, backward).ending()?.mistakes == [Link { from: 14, to: 5 }]
+  expect Game.replay(alp, others + backward).ending()?.mistakes == []
+}
+
 test "a chain earns the map's star link by link or as one link, but not if it's left half drawn" {
   alp = Mountain.deal(MountainId { grade: :alp, number: 1 })
   others = alp.trail.links().filter(link => link.from != 5).map(link => Move.draw(link))

@@ -86,10 +86,18 @@ pub fn Trail.chain(self, camp: Camp) -> List<Link> {
   require camp <= @summit()
   claim terminates
   claim (result.last()?.to else camp) == @rest(camp)
+  claim every other: Camp {
+    @leads_to(camp, other) == (other == camp or result.any(link => link.to == other))
+  }
 
   var chain = List<Link>(), at = camp
   while not @is_quiet(at) {
     decreases @sites[at].hops
+    invariant at == (chain.last()?.to else camp)
+    invariant every other: Camp {
+      @leads_to(camp, other)
+        == (other == camp or chain.any(link => link.to == other) or @leads_to(at, other))
+    }
 
     chain.push(Link { from: at, to: @next(at) })
     at = @next(at)
