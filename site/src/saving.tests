@@ -173,6 +173,14 @@ test "the logbook lists each mountain, newest first, and leads back to it" {
   expect tab.is_visible("Summit!") and tab.count(css("dialog")) == 0
 }
 
+test "the logbook's stars are in view" {
+  tab = open_tab("/")
+  climb(tab, [2, 3, 4])
+  tab.click("Logbook")
+  (stars, logbook) = (tab.bounding_box(css(".stars")), tab.bounding_box(css("dialog")))
+  expect stars.x + stars.width < logbook.x + logbook.width
+}
+
 test "a shared link gives a friend the same mountain, with none of the postcards" {
   tab = open_tab("/?grade=fell&number=7")
   scout(tab, [1])
