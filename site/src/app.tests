@@ -1,4 +1,4 @@
-import test_tabs { css, open_tab, role }
+import test_tabs { becomes_true, css, open_tab, role }
 
 import ./steps { advice, camps, plan, scout, write }
 
@@ -128,6 +128,31 @@ test "the largest mountain and the longest list fit on a phone" {
   write(tab, List.filled(12, 2))
   expect not tab.overflows_horizontally(css("html"))
   expect not tab.overflows_horizontally(css(".desk"))
+}
+
+// Giant 108 has the longest name, and "Turned back" is the longest result.
+test "nothing runs off the side of the page or a dialog, in a window of any size" {
+  set_time_limit(120s)
+  tab = open_tab("/?grade=giant&number=108")
+  tab.resize(each(320, 700, 800, 900, 1280), 740)
+  panes = css("html, .desk, dialog, dialog > *")
+  for _ in 0..12 { tab.press("1") }
+  expect not tab.overflows_horizontally(panes)
+
+  tab.click("Clear")
+  write(tab, [1])
+  for (opener, closer) in [
+    ("How to play", "Got it"),
+    ("Send the last climber", "Go for the summit"),
+    ("Logbook", "Close"),
+  ] {
+    tab.click(opener)
+    expect not tab.overflows_horizontally(panes)
+    tab.click(closer)
+  }
+
+  expect becomes_true(5s, () => tab.is_visible("Turned back"))
+  expect not tab.overflows_horizontally(panes)
 }
 
 test "random use never breaks the page" {
