@@ -135,6 +135,7 @@ test "nothing runs off the side of the page or a dialog, in a window of any size
   set_time_limit(120s)
   tab = open_tab("/?grade=giant&number=108")
   tab.resize(each(320, 700, 800, 900, 1280), 740)
+  tab.set_frame_rate(4)
   panes = css("html, .desk, dialog, dialog > *")
   for _ in 0..12 { tab.press("1") }
   expect not tab.overflows_horizontally(panes)

@@ -30,11 +30,11 @@ pub view LogbookDialog(on.close) {
   live rows = play.logbook.entries.reversed().map(row_of)
   live summits = play.logbook.entries.count(entry => entry.outcome?.has_summited == true)
   live columns = [
-    data_table.column("name", "Mountain", width: 220),
-    data_table.column("grade", "Grade"),
+    data_table.column("name", "Mountain", width: 210),
+    data_table.column("grade", "Grade", width: 130),
     data_table.column("result", "Result"),
-    data_table.column("scouts", "Scouts", numeric: true),
-    data_table.column("stars", "Stars", numeric: true),
+    data_table.column("scouts", "Scouts", width: 90, numeric: true),
+    data_table.column("stars", "Stars", width: 90, numeric: true),
   ]
   live table =
     data_table.table(@rows, row => "{row.grade.name} {row.number}", @columns, is_paged: false)

@@ -47,6 +47,6 @@ h2 { margin: 0 auto 0 0 }
 .itinerary :global(.sortable-handle) { position: absolute; inset: 0; width: auto; min-width: 0; height: auto; margin: 0; background: none }
 .itinerary :global(.sortable-handle svg) { display: none }
 
-.send { display: flex; gap: 0.5rem }
+.send { display: flex; flex-wrap: wrap; gap: 0.5rem }
 .send button { flex: 1 1 auto; height: 2.75rem; padding-inline: 0.5rem }
 .last-climber { border: 1.5px solid var(--slide); background: var(--paper); color: var(--slide) }
