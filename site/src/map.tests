@@ -83,6 +83,18 @@ test "dragging between camps draws a link, unless it's let go somewhere else" {
   expect tab.texts(css(".ends")) == ["2 ↗ 9"] and plan(tab).is_empty()
 }
 
+test "a drag shows the link that it will draw, even if another start was picked" {
+  tab = open_tab("/")
+  tab.click("Draw a rope or slide")
+  tab.click("Camp 3")
+  tab.hover("Camp 5")
+  tab.pointer_down()
+  tab.point_at("Camp 9", 30.0, 30.0)
+  expect tab.attribute(css(".span.preview"), "aria-label") == "rope from 5 to 9"
+  tab.pointer_up()
+  expect tab.texts(css(".ends")) == ["5 ↗ 9"]
+}
+
 test "the advice says whether the map has a way up in time" {
   tab = open_tab("/")
   scout(tab, [1])

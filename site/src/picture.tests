@@ -49,6 +49,19 @@ test "a finger can plan and draw" {
   expect plan(tab) == ["2", "4"] and tab.texts(css(".ends")) == ["6 ↗ 11"]
 }
 
+test "two fingers on the mountain at once don't redraw a link" {
+  tab = open_blank_tab()
+  tab.add_touch_screen()
+  tab.resize(390, 800)
+  tab.visit("/")
+  for target in ["Draw a rope or slide", "Camp 6", "Camp 11"] { tab.tap(target) }
+  tab.finger_down("Camp 2", 15.0, 15.0, finger: 1)
+  tab.finger_down("Camp 6", 15.0, 15.0, finger: 2)
+  tab.finger_up(finger: 1)
+  tab.finger_up(finger: 2)
+  expect tab.texts(css(".ends")) == ["6 ↗ 11"]
+}
+
 test "the climber stands where the plan has got to" {
   tab = open_tab("/")
   write(tab, [4])
