@@ -37,8 +37,8 @@ pub view CampButton(camp: Camp) {
     on.keydown.space.prevent={choose()}
     on.pointerenter={pencil.hover(camp)}
     on.pointerleave={pencil.hover(none)}
-    on.pointerdown={if @is_open and event.button == 0 { pencil.press(camp) }}
-    on.pointerup={pencil.release(camp)}
+    on.pointerdown={if @is_open and event.button == 0 { pencil.press(event.id, camp) }}
+    on.pointerup={pencil.release(event.id, camp)}
   >
     <circle class="reach" r="30"/>
     <circle class="disc" r="20"/>

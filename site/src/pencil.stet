@@ -6,12 +6,22 @@ import ./trail { Camp, Link, base_camp }
 
 pub type Pencil = put_away | picking_start | picking_end(Camp)
 
+// A pointer that has gone down on a camp, and may be dragged to another.
+data Press { pointer: Int, camp: Camp }
+
 pub var state = Pencil.put_away
-var pressed: Camp? = none
+var pressed: Press? = none
 var hovered: Camp? = none
 
 pub live is_out = @state != :put_away and not play.game.is_over()
-pub live start = if @is_out and @state is :picking_end(camp) { some(camp) } else { @pressed }
+live picked = if @is_out and @state is :picking_end(camp) { some(camp) } else { none }
+
+// A drag draws from its own camp, whichever one was picked before it.
+pub live start = if @pressed is some(held) and @hovered != held.camp {
+  some(held.camp)
+} else {
+  @picked
+}
 
 // The link that would be drawn to the camp under the pointer.
 pub live preview = if (@start, @hovered) is (some(from), some(to)) and from != to {
@@ -40,11 +50,15 @@ pub fn pick(camp: Camp) {
 
 pub fn hover(camp: Camp?) { @hovered = camp }
 
-pub fn press(camp: Camp) { @pressed = camp }
+pub fn press(pointer: Int, camp: Camp) {
+  @pressed = Press { pointer, camp }
+  @hovered = camp
+}
 
-// Ends a drag, which draws a link if it began on one camp and was let go on another.
-pub fn release(camp: Camp?) {
-  from = @pressed.take() else return
+// Ends this pointer's drag, which draws a link if it began on one camp and was let go on another.
+pub fn release(pointer: Int, camp: Camp?) {
+  if @pressed?.pointer != pointer { return }
+  from = @pressed.take()?.camp else return
   if camp is some(to) and to != from and can_start_at(from) { draw(Link { from, to }) }
 }
 

@@ -17,9 +17,9 @@ pub view Picture() {
     viewBox="0 0 {layout.width} {layout.height}"
     role="group"
     aria-label="The mountain"
-    on.pointerup={pencil.release(none)}
-    on.pointerleave={pencil.release(none)}
-    on.pointercancel={pencil.release(none)}
+    on.pointerup={pencil.release(event.id, none)}
+    on.pointerleave={pencil.release(event.id, none)}
+    on.pointercancel={pencil.release(event.id, none)}
   >
     <scenery.Landscape id={play.id}/>
     <scenery.Cloud is_lifted={play.ending is not none}/>
