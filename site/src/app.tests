@@ -59,6 +59,18 @@ test "a march can be moved to another day" {
   expect plan(tab) == ["4", "1"] and camps(tab, ".on-route") == ["4", "5"]
 }
 
+test "no scout leaves with the old order, while the keys are moving a march" {
+  tab = open_tab("/")
+  write(tab, [2, 3])
+  tab.press_in("Move march of 3", "space")
+  tab.press("left")
+  tab.press("s")
+  expect tab.count(css(".postcard")) == 0
+  tab.press("space")
+  tab.press("s")
+  expect tab.texts(css(".marches b")) == ["3", "2"]
+}
+
 test "each scout sends one postcard, from the final camp" {
   tab = open_tab("/")
   scout(tab, [1, 1, 1])

@@ -1,8 +1,6 @@
 // Page tests that try each way of pressing on the camps, and see what's saved on the map.
 import test_tabs { BrowserTab, css, open_tab }
 
-import ./app
-
 with test_tabs
 
 fn spans(tab: BrowserTab, look: Str) -> List<Text?> {
