@@ -1,4 +1,4 @@
-import test_tabs { becomes_true, css, open_tab, role }
+import test_tabs { BrowserTab, becomes_true, css, open_tab, role, wait }
 
 import ./steps { advice, camps, plan, scout, write }
 
@@ -69,6 +69,39 @@ test "no scout leaves with the old order, while the keys are moving a march" {
   tab.press("space")
   tab.press("s")
   expect tab.texts(css(".marches b")) == ["3", "2"]
+}
+
+// A march that's being moved is drawn in its new place, and keeps its old one in the document.
+fn plan_on_screen(tab: BrowserTab) -> List<Text> {
+  wait(500ms)
+  (marches, boxes) = (plan(tab), tab.bounding_boxes(css(".march")))
+  List
+    .filled_by(marches.size, index => index)
+    .sorted_by(index => boxes[index].x.to_int_clamped(0, 1280))
+    .map(index => marches[index])
+}
+
+test "whoever is sent has the list that's on screen, however a move is left" {
+  set_time_limit(120s)
+  tab = open_tab("/")
+  write(tab, [2, 3])
+  tab.press_in("Move march of 3", "space")
+  tab.press("left")
+  last_key = each("", "right", "space", "escape")
+  if last_key != "" { tab.press(last_key) }
+
+  shown = plan_on_screen(tab)
+  is_held_out_of_place = last_key == ""
+  expect tab.is_disabled("Send the last climber") == is_held_out_of_place
+  if each(true, false) {
+    tab.press("s")
+  } else {
+    tab.hover("Send Ada to scout")
+    tab.pointer_down()
+    tab.pointer_up()
+  }
+
+  expect tab.texts(css(".marches b")) == if is_held_out_of_place { [] } else { shown }
 }
 
 test "each scout sends one postcard, from the final camp" {
