@@ -1,13 +1,30 @@
 // The list of marches, and the buttons that write it and send it up the mountain.
 import icons { Icon }
-import extra/sortable { Sortable }
+import extra/sortable
 
 import ./play
 import ./trail { longest_march }
 import ./words
 
 pub view Planner() {
-  <section id="planner" class="planner" aria-label="The list of marches">
+  live board = sortable.board(
+    [play.steps],
+    step => step.id,
+    step => "march of {step.march}",
+    flow: :across,
+    on.move: play.move_step(value),
+  )
+
+  // Until a march is dropped, the order on screen isn't the plan's. So nobody can be sent, by a
+  // button or a shortcut.
+  live is_moving = @board.planned is some(move) and move.from != move.to
+
+  <section
+    id="planner"
+    class="planner"
+    aria-label="The list of marches"
+    on.keydown={if @is_moving { event.stop_propagation() }}
+  >
     <header>
       <h2>"Daily marches"</h2>
       <button
@@ -36,34 +53,23 @@ pub view Planner() {
       if play.steps.is_empty() {
         <p>"Press a number, or a camp on the mountain, for each day's march."</p>
       } else {
-        <Steps/>
+        <sortable.Column board={@board} index={0} label="Marches">
+          view row(step) { <b class="march">"{step.march}"</b> }
+        </sortable.Column>
       }
     </div>
     <p class="forecast">{forecast()}</p>
     <div class="send">
-      <ScoutButton/>
+      <ScoutButton is_held_back={@is_moving}/>
       <button
         class="last-climber"
-        disabled={not play.game.can_climb(play.plan)}
+        disabled={@is_moving or not play.game.can_climb(play.plan)}
         on.click={play.send_last_climber()}
       >
         <Icon name={icons.flag}/>"Send the last climber"
       </button>
     </div>
   </section>
-}
-
-view Steps() {
-  <Sortable
-    items={play.steps}
-    id={step => step.id}
-    name={step => "march of {step.march}"}
-    label="Marches"
-    flow={:across}
-    on.move={play.move_step(value)}
-  >
-    view row(step) { <b class="march">"{step.march}"</b> }
-  </Sortable>
 }
 
 fn forecast() -> Text {
@@ -73,10 +79,10 @@ fn forecast() -> Text {
   "{ending} That's past the deadline, so only a scout can go."
 }
 
-view ScoutButton() {
+view ScoutButton(is_held_back: Bool) {
   <button
     class="primary"
-    disabled={not play.game.can_scout(play.plan)}
+    disabled={is_held_back or not play.game.can_scout(play.plan)}
     on.click={play.send_scout()}
   >
     if play.game.scouts_left() == 0 {
