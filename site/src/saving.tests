@@ -114,6 +114,15 @@ test "games that the first version saved carry on where they were" {
   expect tab.texts(css(".greeting")) == ["Ada, from camp 6"] and tab.count(css(".earned")) == 3
 }
 
+const unread_notice = "Your saved games couldn't be read"
+
+test "the page says so when one bad move makes the whole logbook unreadable" {
+  tab = open_blank_tab()
+  tab.store(:local, "logbook", first_logbook.replace("[2,4]", "[2,5]"))
+  tab.visit("/?grade=alp&number=1")
+  expect tab.count(css(".postcard")) == 0 and tab.has_text(css("body"), unread_notice)
+}
+
 // mountain.tests pins the dealing as native code, and the page deals in JavaScript.
 test "the page deals the mountains that are pinned" {
   id = MountainId { grade: each(Grade.hill, :fell, :alp, :giant), number: each(500, 999) }
