@@ -1,7 +1,9 @@
 // Page tests for addresses, and for games that outlast the page.
+import json
 import test_tabs { css, open_blank_tab, open_tab, wait }
 
 import ./app
+import ./logbook { Logbook }
 import ./mountain { Grade, Mountain, MountainId }
 import ./steps { camps, climb, draw, plan, scout, set_off, write }
 
@@ -121,6 +123,22 @@ test "the page says so when one bad move makes the whole logbook unreadable" {
   tab.store(:local, "logbook", first_logbook.replace("[2,4]", "[2,5]"))
   tab.visit("/?grade=alp&number=1")
   expect tab.count(css(".postcard")) == 0 and tab.has_text(css("body"), unread_notice)
+}
+
+test "saved games are read, or else the player is told and their text is kept" (
+  place: u8,
+  damage: Text,
+  is_open_already: Bool,
+) {
+  text = first_logbook[..place] + damage + first_logbook[place..]
+  is_readable = json.try_decode<Logbook>(text) is not none
+  tab = open_tab("/?grade=alp&number=1")
+  tab.store(:local, "logbook", text)
+  if not is_open_already { tab.reload() }
+  expect tab.has_text(css("body"), unread_notice) == not is_readable
+
+  scout(tab, [1])
+  expect tab.stored(:local, "logbook.unread") == if is_readable { none } else { some(text) }
 }
 
 // mountain.tests pins the dealing as native code, and the page deals in JavaScript.
