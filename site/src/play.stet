@@ -49,6 +49,17 @@ pub live known_trail = @ending?.trail else @game.map
 pub live verdicts = evidence.verdicts(@game.map, @game.postcards)
 pub live shown_days = @known_trail.days(shown_marches())
 
+// An empty logbook stands in for one that can't be read, and would pass for a first visit.
+task report_unreadable {
+  run while @saved.is_unreadable
+
+  toasts.show(
+    "Your saved games couldn't be read, so the logbook starts afresh. The old one stays in this browser's storage.",
+    kind: :error,
+    duration: 0s,
+  )
+}
+
 // This is a function so that a claim in app.stet can name it.
 fn saved_game() -> Game { Game.replay(@mountain, @logbook.moves(@id)) }
 
