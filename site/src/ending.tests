@@ -53,6 +53,19 @@ test "a rope that's drawn backward, as a slide, is marked wrong" {
   expect tab.attribute(css(".span.mistaken"), "aria-label") == "slide from 14 to 5"
 }
 
+test "the help says that each link of a chain needs a line, as the map's star does" {
+  tab = open_tab("/?grade=alp&number=1")
+  tab.click("How to play")
+  expect tab.has_text(css("dialog"), "Each one in it needs a line on your map")
+  tab.click("Got it")
+
+  for (from, to) in [(4, 12), (5, 9), (16, 11), (22, 17)] { draw(tab, from, to) }
+  has_both_lines = each(true, false)
+  if has_both_lines { draw(tab, 14, 9) }
+  climb(tab, [1])
+  expect stars(tab) == [false, has_both_lines, has_both_lines]
+}
+
 test "afterward, each route is shown as it really goes" {
   tab = open_tab("/")
   scout(tab, [1, 1, 1])

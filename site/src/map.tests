@@ -22,6 +22,21 @@ test "comparing postcards narrows down a rope, and drawing it makes them all fit
   expect camps(tab, ".suspect").is_empty() and camps(tab, ".checked") == ["1", "2", "3", "10"]
 }
 
+test "the help warns that a tick isn't proof, and one more scout shows a false one up" {
+  tab = open_tab("/")
+  tab.click("How to play")
+  expect tab.has_text(css("dialog"), "it isn't proof: a rope and a slide can cancel out")
+  tab.click("Got it")
+
+  // The map's only mistake is the missing rope at 2, which Ada takes before she slides back to 6.
+  draw(tab, 13, 6)
+  scout(tab, [2, 4])
+  scout(tab, [2, 1])
+  expect camps(tab, ".checked") == ["2", "6"] and camps(tab, ".suspect") == ["3"]
+  scout(tab, [3])
+  expect camps(tab, ".suspect") == ["2", "3"]
+}
+
 test "drawn links are listed, counted, shown on the mountain and erased" {
   tab = open_tab("/")
   draw(tab, 11, 4)
