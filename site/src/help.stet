@@ -37,7 +37,7 @@ pub view HelpDialog(on.close) {
         "Ropes and slides are {shortest_link} to {longest_link} camps long. A march that would pass the summit stops there."
       </li>
       <li>
-        "On the alps and giants, one can end where another begins. The whole chain acts that night, and you can map it as a single one to its far end."
+        "On the alps and giants, one can end where another begins. The whole chain acts that night. Each one in it needs a line on your map, which may go straight to the chain's far end."
       </li>
       <li>
         "Draw a guess with the pencil button, or by dragging a mouse from one camp to another. Every postcard is compared with your map."
@@ -47,7 +47,7 @@ pub view HelpDialog(on.close) {
         <b>"?"</b>
         " if a march ends there on a card that doesn't fit, and a "
         <b>"✓"</b>
-        " on one that does. A tick can be fooled by two mistakes that cancel out."
+        " on one that does, unless it's from the summit. A tick outweighs a ? while another camp could be to blame, but it isn't proof: a rope and a slide can cancel out."
       </li>
       <li>"The last climber has one try. The deadline is exactly as long as the best route."</li>
       <li>
