@@ -122,3 +122,28 @@ test "the advice says whether the map has a way up in time" {
   draw(tab, 2, 9)
   expect advice(tab).starts_with("Your map explains every postcard, and has a way up in time.")
 }
+
+test "the advice says that a map which beats the deadline must be wrong" {
+  tab = open_tab("/")
+  draw(tab, 1, 14)
+  scout(tab, [4])
+  tab.click("Ada, from camp 4")
+  expect advice(tab)
+    == "Your map must be wrong, since it has a way up in 1 day and the best route takes 3."
+
+  draw(tab, 1, 10)
+  scout(tab, [1])
+  tab.click("Bo, from camp 1")
+  expect advice(tab)
+    == "Your map must be wrong, since it has a way up in 2 days and the best route takes 3. Test the camps marked ?."
+}
+
+test "a map that beats the deadline is called wrong before any scout, and after the last" {
+  tab = open_tab("/")
+  for _ in 0..each(0, 10) { scout(tab, [4]) }
+  write(tab, [1])
+  draw(tab, 1, 10)
+  expect advice(tab).starts_with("Your map must be wrong")
+  draw(tab, 1, 9)
+  expect not advice(tab).starts_with("Your map must be wrong")
+}

@@ -93,19 +93,25 @@ fn about_postcard(scout: Str, postcard: Postcard) -> Text {
 }
 
 fn about_the_game() -> Text {
-  if play.game.postcards.is_empty() {
+  way_up = route.best_route(play.game.map)
+  if way_up is some(best) and best.size < play.game.deadline() {
+    about_shortcut(best.size)
+  } else if play.game.postcards.is_empty() {
     "Ropes and slides act only where a march ends. Send a scout to stop in a few camps, and see where the postcard comes from."
   } else if play.game.scouts_left() == 0 {
     "There are no scouts left. Finish your map, and send the last climber."
   } else if play.verdicts.has(:suspect) {
     "Your map doesn't explain every postcard. Test the camps marked ?, or draw what you think is there."
-  } else if has_way_up() {
+  } else if way_up?.size == play.game.deadline() {
     "Your map explains every postcard, and has a way up in time. Scout some more, or send the last climber."
   } else {
     "Your map explains every postcard so far, but has no way up in time. Keep looking."
   }
 }
 
-fn has_way_up() -> Bool {
-  route.best_route(play.game.map) is some(best) and best.size <= play.game.deadline()
+// No route on the trail beats the deadline, so a map on which one does can't be true.
+fn about_shortcut(days: Int) -> Text {
+  warning = "Your map must be wrong, since it has a way up in {days.with_noun("day", "days")} and the best route takes {play.game.deadline()}."
+  can_test = play.game.scouts_left() > 0 and play.verdicts.has(:suspect)
+  if can_test { "{warning} Test the camps marked ?." } else { warning }
 }
