@@ -1,0 +1,114 @@
+// Possible trails by the README's words, with none of the guide's code. It's slow and plain.
+import random { Rng }
+
+import ./game { Postcard }
+import ./mountain { Grade }
+import ./trail { March, Trail }
+
+// For each camp, where its link ends, or else the camp itself.
+pub data Layout { ends: List<Int> }
+
+pub fn layout_of(trail: Trail) -> Layout {
+  Layout { ends: List.filled_by(trail.summit() + 1, camp => Int(trail.next(camp))) }
+}
+
+// This is -1 if the links go round in a circle.
+pub fn Layout.rest(self, from: Int) -> Int {
+  var camp = from
+  for _ in 0..@ends.size {
+    if @ends[camp] == camp { return camp }
+    camp = @ends[camp]
+  }
+
+  -1
+}
+
+pub fn Layout.final_camp(self, marches: [March]) -> Int {
+  var camp = 0
+  for march in marches { camp = @rest(min(camp + march, @ends.size - 1)) }
+  camp
+}
+
+pub fn Layout.gives(self, postcards: [Postcard]) -> Bool {
+  postcards.all(card => @final_camp(card.marches) == card.camp)
+}
+
+pub fn Layout.suits(self, grade: Grade) -> Bool {
+  summit = grade.summit()
+  var ropes = 0, slides = 0
+  for from, to in @ends {
+    if to == from { continue }
+    if to > from { ropes += 1 } else { slides += 1 }
+    if not (5 <= (to - from).abs() <= 10 and 0 < from < summit and 0 < to < summit) { return false }
+    if @rest(from) < 0 or (grade is :hill | :fell and @ends[to] != to) { return false }
+  }
+
+  @ends.size == summit + 1 and (ropes, slides) == (grade.ropes, grade.slides)
+}
+
+fn bare(grade: Grade) -> Layout { Layout { ends: List.filled_by(grade.summit() + 1, camp => camp) } }
+
+// Every trail that gives these postcards. There are too many to list on an alp or a giant.
+pub fn possible_trails(grade: Grade, postcards: [Postcard]) -> List<Layout> {
+  var layout = bare(grade), found = List<Layout>()
+  lay_from(1, grade.ropes, grade.slides, edit layout, grade, postcards, edit found)
+  found
+}
+
+fn lay_from(
+  lowest: Int,
+  ropes: Int,
+  slides: Int,
+  edit layout: Layout,
+  grade: Grade,
+  postcards: [Postcard],
+  edit found: List<Layout>,
+) {
+  if ropes + slides == 0 {
+    if layout.suits(grade) and layout.gives(postcards) { found.push(layout) }
+    return
+  }
+
+  for from in lowest..grade.summit() {
+    for to in max(from - 10, 1)..min(from + 11, grade.summit()) {
+      (ropes_left, slides_left) = (ropes - Int(to > from), slides - Int(to < from))
+      if (to - from).abs() < 5 or ropes_left < 0 or slides_left < 0 { continue }
+      layout.ends[from] = to
+      lay_from(from + 1, ropes_left, slides_left, edit layout, grade, postcards, edit found)
+    }
+
+    layout.ends[from] = from
+  }
+}
+
+// Any trail that suits the grade, including those that would never be dealt.
+pub fn any_trail(grade: Grade, edit rng: Rng) -> Layout {
+  loop {
+    var layout = bare(grade)
+    for _ in 0..grade.ropes + grade.slides {
+      from = rng.between(1, grade.summit() - 1)
+      to = from + rng.between(-10, 10)
+      if 0 <= to <= grade.summit() { layout.ends[from] = to }
+    }
+
+    if layout.suits(grade) { return layout }
+  }
+}
+
+pub fn Layout.postcard(self, marches: [March]) -> Postcard {
+  Postcard { marches, camp: @final_camp(marches) }
+}
+
+// The postcards of `count` scouts, who each have from `shortest` to `longest` marches.
+pub fn Layout.any_postcards(
+  self,
+  count: Int,
+  shortest: Int,
+  longest: Int,
+  edit rng: Rng,
+) -> List<Postcard> {
+  List.filled_by(count, _ => {
+    marches: List<March> = List.filled_by(rng.between(shortest, longest), _ => rng.between(1, 4))
+    @postcard(marches)
+  })
+}
