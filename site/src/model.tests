@@ -112,3 +112,12 @@ pub fn Layout.any_postcards(
     @postcard(marches)
   })
 }
+
+// For each camp, where a climber ends the night, if that's the same on all of these trails.
+pub fn settled_on(trails: [Layout]) -> List<Int?> {
+  first = trails[0]
+  List.filled_by(first.ends.size, camp => {
+    rest = first.rest(camp)
+    if trails.all(trail => trail.rest(camp) == rest) { some(rest) } else { none }
+  })
+}
