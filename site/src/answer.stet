@@ -1,0 +1,17 @@
+// What the old guide can say.
+import json { Json }
+
+import ./trail { Camp, Link, March }
+
+pub type Answer =
+  // Nothing begins at this camp.
+  | erase(Camp)
+  // A climber who camps at the link's start ends the night at its end.
+  | draw(Link)
+  | true_map
+  // Two possible trails would give different postcards for this list.
+  | scout(List<March>)
+  | in_doubt(Camp)
+  | cannot_tell
+
+pub Answer is Json
