@@ -15,3 +15,15 @@ pub type Answer =
   | cannot_tell
 
 pub Answer is Json
+
+// Whether it counts as a scout against the par.
+pub fn Answer.is_paid(self) -> Bool { self != :cannot_tell }
+
+// The camps that she names.
+pub fn Answer.camps(self) -> List<Camp> {
+  match self {
+    :erase(camp) | :in_doubt(camp) => [camp]
+    :draw(link) => [link.from, link.to]
+    :true_map | :scout(_) | :cannot_tell => []
+  }
+}

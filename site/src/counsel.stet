@@ -1,13 +1,9 @@
 // How the old guide answers a player who asks. She's shown nothing of the hidden trail.
 import ./answer { Answer }
-import ./game { Postcard }
-import ./mountain { Grade }
+import ./game { Question }
 import ./route { all_marches }
 import ./study { Study }
 import ./trail { Camp, Link, March, Trail, base_camp, longest_list }
-
-// All that she's shown.
-pub data Question { grade: Grade, postcards: List<Postcard>, map: Trail }
 
 pub fn answer(question: Question) -> Answer {
   answer_from(Study.of(question.grade, question.postcards), question)

@@ -2,7 +2,7 @@ import random { Rng }
 
 import ./game { Game }
 import ./model { Layout, any_trail, layout_of, possible_trails, settled_on }
-import ./mountain { Mountain, MountainId, Number, last_number }
+import ./mountain { Grade, Mountain, MountainId, Number, last_number }
 import ./trail { trail_with }
 
 // The question on a grade's first mountain, after these scouts and with these links on the map.
@@ -141,7 +141,7 @@ test "on an alp or a giant, all that she says is true" (is_giant: Bool, seed: In
 fn follow_her(grade: Grade, number: Number) -> Int {
   var game = Game(Mountain.deal(MountainId { grade, number }))
   loop {
-    match answer(Question { grade, postcards: game.postcards, map: game.map }) {
+    match answer(game.question()) {
       :draw(link) => expect game.play(:draw(link))
       :scout(marches) => expect game.play(:scout(marches))
       :true_map => break

@@ -1,13 +1,18 @@
 // One attempt at a mountain. The page sees the hidden trail only through this file.
 import json { Json }
 
-import ./mountain { Mountain, MountainId }
+import ./answer { Answer }
+import ./mountain { Grade, Mountain, MountainId }
 import ./trail { Camp, Link, March, Trail, base_camp, chains_end_at_the_cut, longest_list }
 
-pub type Move = scout(List<March>) | draw(Link) | erase(Camp) | climb(List<March>)
+// The guide's answer is kept in its move, so that a replay doesn't wait for her to think again.
+pub type Move = scout(List<March>) | draw(Link) | erase(Camp) | climb(List<March>) | ask(Answer)
 pub Move is Json
 
 pub data Postcard { marches: List<March>, camp: Camp }
+
+// All that the guide is shown.
+pub data Question { grade: Grade, postcards: List<Postcard>, map: Trail }
 
 pub type Game {
   mountain: Mountain,
@@ -15,15 +20,21 @@ pub type Game {
   // The slides and ropes that the player has drawn, rightly or wrongly.
   pub readonly map: Trail,
   last_climb: List<March>? = none,
+  // What the guide has said about these very postcards and this map.
+  pub readonly answer: Answer? = none,
+  pub readonly paid_answers: List<Answer> = [],
 }
   claim every postcard in @postcards { postcard.camp == @mountain.trail.finish(postcard.marches) }
   claim @postcards.size <= @mountain.id.grade.scouts
   claim if @last_climb is some(marches) { marches.size <= @mountain.deadline }
   claim @map.summit() == @mountain.trail.summit()
+  // No answer is on show without having been paid for, unless it's that she can't tell.
+  claim if @answer is some(shown) and shown != :cannot_tell { @paid_answers.last() == shown }
 
 pub fn Game.new(mountain: Mountain) -> Game {
   claim identical(result.mountain, mountain)
   claim result.postcards.is_empty() and result.last_climb is none
+  claim result.answer is none and result.paid_answers.is_empty()
   claim every camp in 0..=result.map.summit() { result.map.is_quiet(camp) }
 
   Game { map: Trail(mountain.trail.summit()), mountain }
@@ -69,6 +80,12 @@ pub fn Game.par(self) -> Size { @mountain.par }
 pub fn Game.scouts_left(self) -> Size { @mountain.id.grade.scouts - @postcards.size }
 pub fn Game.is_over(self) -> Bool { @last_climb is not none }
 
+pub fn Game.question(self) -> Question {
+  Question { grade: @mountain.id.grade, postcards: @postcards, map: @map }
+}
+
+pub fn Game.can_ask(self) -> Bool { not @is_over() and @answer is none }
+
 pub fn Game.can_scout(self, marches: [March]) -> Bool {
   claim result
     == (@last_climb is none
@@ -93,6 +110,10 @@ spec fn can_draw(map: Trail, link: Link) -> Bool {
     and not map.leads_to(link.to, link.from)
 }
 
+spec fn have_same_links(a: Trail, b: Trail) -> Bool {
+  a.summit() == b.summit() and every camp in 0..=a.summit() { a.next(camp) == b.next(camp) }
+}
+
 // Returns false if the move isn't allowed.
 pub fn Game.play(edit self, move: Move) -> Bool {
   claim identical(@mountain, old @mountain)
@@ -102,6 +123,7 @@ pub fn Game.play(edit self, move: Move) -> Bool {
   claim if move is :climb(marches) { result == old @can_climb(marches) }
   claim if move is :draw(link) { result == (not old @is_over() and can_draw(old @map, link)) }
   claim if move is :erase(_) { result == not old @is_over() }
+  claim if move is :ask(_) { result == (old @last_climb is none and old @answer is none) }
 
   // A scout sends just one postcard, and no postcard is ever lost.
   claim @postcards
@@ -114,7 +136,7 @@ pub fn Game.play(edit self, move: Move) -> Bool {
   claim @last_climb == if result and move is :climb(marches) { marches } else { old @last_climb }
 
   // Drawing or erasing changes the link at one camp, and nothing else touches the map.
-  claim if move is :scout(_) | :climb(_) { identical(@map, old @map) }
+  claim if move is :scout(_) | :climb(_) | :ask(_) { identical(@map, old @map) }
   claim if result {
     every camp in 0..=@map.summit() {
       @map.next(camp) == match move {
@@ -125,23 +147,51 @@ pub fn Game.play(edit self, move: Move) -> Bool {
     }
   }
 
+  // Each answer is paid for once, unless she can't tell, and nothing else costs an answer.
+  claim @paid_answers
+    == if result and move is :ask(given) and given != :cannot_tell {
+      old @paid_answers + [given]
+    } else {
+      old @paid_answers
+    }
+
+  // An answer stays until somebody is sent, or the map really changes.
+  claim if result {
+    @answer == match move {
+      :ask(given) => some(given)
+      :scout(_) | :climb(_) => none
+      :draw(_) | :erase(_) => if have_same_links(@map, old @map) { old @answer } else { none }
+    }
+  }
+
   if @is_over() { return false }
 
   match move {
     :scout(marches) => {
       if not @can_scout(marches) { return false }
       @postcards.push(Postcard { marches, camp: @mountain.trail.finish(marches) })
+      @answer = none
     }
     :draw(link) => {
       var map = @map.without(link.from)
       proof if link.to <= map.summit() { chains_end_at_the_cut(@map, map, link.from, link.to) }
       if not map.add(link) { return false }
+      if @map.next(link.from) != link.to { @answer = none }
       @map = map
     }
-    :erase(camp) => @map = @map.without(camp)
+    :erase(camp) => {
+      if camp <= @map.summit() and not @map.is_quiet(camp) { @answer = none }
+      @map = @map.without(camp)
+    }
     :climb(marches) => {
       if not @can_climb(marches) { return false }
       @last_climb = marches
+      @answer = none
+    }
+    :ask(given) => {
+      if not @can_ask() { return false }
+      if given.is_paid() { @paid_answers.push(given) }
+      @answer = given
     }
   }
 
@@ -184,7 +234,8 @@ pub fn Game.ending(self) -> Ending? {
   }
 
   claim if result is some(ending) {
-    ending.is_up_to_par == (ending.is_mapped and @postcards.size <= @mountain.par)
+    ending.is_up_to_par
+      == (ending.is_mapped and @postcards.size + @paid_answers.size <= @mountain.par)
   }
 
   // Unless the map is true, a drawn link is a mistake if the real chain from its start misses its
@@ -221,7 +272,7 @@ pub fn Game.ending(self) -> Ending? {
     mistakes: @map.links().filter(link => not is_mapped and not is_real(link, trail)),
     has_summited: trail.finish(marches) == trail.summit(),
     is_mapped,
-    is_up_to_par: is_mapped and @postcards.size <= @par(),
+    is_up_to_par: is_mapped and @postcards.size + @paid_answers.size <= @par(),
   }
 }
 
@@ -251,6 +302,8 @@ spec fn look_alike(a: Game, b: Game) -> Bool {
     and a.postcards == b.postcards
     and identical(a.map, b.map)
     and a.last_climb == b.last_climb
+    and a.answer == b.answer
+    and a.paid_answers == b.paid_answers
 }
 
 // Nothing but a postcard tells one trail from another. Neither a count nor a refusal does, so a
@@ -261,6 +314,7 @@ pub proof fn only_postcards_tell(a: Game, b: Game, move: Move, marches: [March])
   claim a.can_scout(marches) == b.can_scout(marches)
     and a.can_climb(marches) == b.can_climb(marches)
   claim a.accepts(move) == b.accepts(move)
+  claim identical(a.question(), b.question())
   claim if a.after(move).postcards == b.after(move).postcards {
     look_alike(a.after(move), b.after(move))
   }

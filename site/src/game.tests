@@ -54,6 +54,36 @@ test "there's a star for the summit, one for a true map, and one for mapping it 
   expect hill_after(true_map + lose).ending()?.stars() == 2
 }
 
+test "an answer counts as a scout against the par, and uses none up" {
+  scouts = each(3, 4)
+  asking: List<Move> = [
+    draw(3, 10), :ask(:erase(3)),
+    :erase(3), :ask(:draw(Link { from: 2, to: 9 })),
+    draw(2, 9), :ask(:draw(Link { from: 13, to: 6 })),
+    draw(13, 6), :ask(:true_map),
+  ]
+  game = hill_after(List.filled(scouts, Move.scout([2])) + asking + [:climb([2, 1, 4])])
+  expect game.paid_answers.size == 4 and game.scouts_left() == 10 - scouts
+  expect game.ending()?.stars() == if scouts == 3 { 3 } else { 2 }
+}
+
+test "an answer stays, and isn't charged again, until a scout is sent or the map changes" {
+  var game = hill_after([draw(3, 10), :ask(:in_doubt(2))])
+  for idle in [draw(3, 10), draw(10, 3), :erase(4), :erase(99), :scout([]), :ask(:true_map)] {
+    _ = game.play(idle)
+    expect game.answer == :in_doubt(2) and game.paid_answers.size == 1
+  }
+
+  expect game.play(each(draw(3, 11), draw(4, 9), :erase(3), :scout([1]))) and game.answer is none
+  expect game.play(:ask(:in_doubt(2))) and game.paid_answers.size == 2
+}
+
+test "it's free when she can't tell, and she can't be asked after the last climb" {
+  var game = hill_after([:ask(:cannot_tell)])
+  expect game.answer == :cannot_tell and game.paid_answers.is_empty()
+  expect game.play(:climb([1])) and game.answer is none and not game.play(:ask(:true_map))
+}
+
 test "any moves can be replayed, and none counts after the last climb" (moves: List<Move>) {
   _ = hill_after(moves).ending()
   game = hill_after([Move.climb([1])] + moves)

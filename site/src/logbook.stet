@@ -36,6 +36,9 @@ pub fn Logbook.record(edit self, mountain: Mountain, move: Move) -> Bool {
       == before.postcards + [Postcard { marches, camp: mountain.trail.finish(marches) }]
   }
 
+  // An answer that has been given can't be charged again, whichever tab asks.
+  claim if move is :ask(_) and before.answer is not none { not result }
+
   // The mountain's one entry comes last, and has the game's own result.
   claim if result {
     @entries.last() is some(entry)

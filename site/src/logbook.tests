@@ -1,5 +1,6 @@
 import json
 
+import ./answer { Answer }
 import ./trail { Link, March }
 
 fn id(grade: Grade, number: Number) -> MountainId { MountainId { grade, number } }
@@ -38,6 +39,7 @@ type Act =
   | draw_truly
   | erase(Place)
   | climb(List<March>)
+  | ask(Answer)
 
 // A game by the README's rules, with none of the real code.
 data Model {
@@ -48,6 +50,8 @@ data Model {
   trail: Map<Int, Int>,
   map: Map<Int, Int> = Map(),
   cards: List<Int> = [],
+  answer: Answer? = none,
+  answers: Int = 0,
   outcome: Outcome? = none,
 }
 
@@ -69,6 +73,7 @@ fn Model.final_camp(self, marches: [March]) -> Int {
 
 fn Model.play(edit self, move: Move) -> Bool {
   if @outcome is not none { return false }
+  map_before = copy @map
   match move {
     :scout(marches) => {
       if marches.is_empty() or marches.size > 12 or @cards.size == @scouts { return false }
@@ -88,11 +93,17 @@ fn Model.play(edit self, move: Move) -> Bool {
       is_true = List
         .filled_by(@summit, camp => camp)
         .all(camp => chain_end(@map, camp) == chain_end(@trail, camp))
-      stars = Int(has_summited) + Int(is_true) + Int(is_true and @cards.size <= @par)
+      stars = Int(has_summited) + Int(is_true) + Int(is_true and @cards.size + @answers <= @par)
       @outcome = Outcome { has_summited, stars }
+    }
+    :ask(answer) => {
+      if @answer is not none { return false }
+      @answer = answer
+      if answer != :cannot_tell { @answers += 1 }
     }
   }
 
+  if move is :scout(_) | :climb(_) or @map != map_before { @answer = none }
   true
 }
 
@@ -104,6 +115,7 @@ fn moves_of(act: Act, model: Model) -> List<Move> {
     :draw_truly => model.trail.map((from, to) => Move.draw(Link { from, to }))
     :erase(camp) => [:erase(places[camp])]
     :climb(marches) => [:climb(marches)]
+    :ask(answer) => [:ask(answer)]
   }
 }
 
@@ -130,6 +142,7 @@ test "two games in one logbook match a plain model, through every save" (acts: L
       expect game.postcards.map(card => Int(card.camp)) == model.cards
       expect game.scouts_left() == model.scouts - model.cards.size
       expect Map.of(game.map.links(), link => (Int(link.from), Int(link.to))) == model.map
+      expect game.answer == model.answer and game.paid_answers.size == model.answers
       expect book.entry(mountain.id)?.outcome == model.outcome
     }
   }
