@@ -1,9 +1,11 @@
 import router
+import site
 import widgets/dialog
 import widgets/toasts
 import widgets/tooltips
 
 import ./address
+import ./asking { GuidePanel }
 import ./debrief { Debrief }
 import ./game { Game }
 import ./mountain { Mountain }
@@ -17,6 +19,9 @@ import ./planner { Planner }
 import ./play
 import ./postcards { Postcards }
 import ./words
+
+// The guide works on 64-bit words, which JavaScript is slow at.
+const config = site.Config { wasm: ["site/src/counsel"] }
 
 // Only play.stet has the mountain. No view can deal it again, or try a move on a copy of the game
 // to see what would happen.
@@ -53,6 +58,7 @@ view Page() {
           </section>
         } else {
           <Planner/>
+          <GuidePanel/>
         }
         <MapNotes/>
         if not play.game.postcards.is_empty() {

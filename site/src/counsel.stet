@@ -5,18 +5,18 @@ import ./route { all_marches }
 import ./study { Study }
 import ./trail { Camp, Link, March, Trail, base_camp, longest_list }
 
-pub fn answer(question: Question) -> Answer {
+export fn answer(question: Question) -> Answer {
   answer_from(Study.of(question.grade, question.postcards), question)
 }
 
 fn answer_from(study: Study, question: Question) -> Answer {
   map = question.map
   for camp, rest in study.rests {
-    if rest == camp and not map.is_quiet(camp) { return :erase(camp) }
+    if rest == camp and map[camp] != camp { return :erase(camp) }
   }
 
   for from, rest in study.rests {
-    if rest is some(to) and map.rest(from) != to { return :draw(Link { from, to }) }
+    if rest is some(to) and map[from] != to { return :draw(Link { from, to }) }
   }
 
   if study.rests.all(rest => rest is not none) { return :true_map }

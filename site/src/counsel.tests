@@ -9,7 +9,7 @@ import ./trail { trail_with }
 fn first(grade: Grade, scouts: [List<March>], links: [(Camp, Camp)]) -> Question {
   hidden = layout_of(Mountain.deal(MountainId { grade, number: 1 }).trail)
   postcards = scouts.map(marches => hidden.postcard(marches))
-  Question { grade, postcards, map: trail_with(grade.summit(), links) }
+  Question { grade, postcards, map: trail_with(grade.summit(), links).rests() }
 }
 
 fn leads(from: Camp, to: Camp) -> Answer { :draw(Link { from, to }) }
@@ -56,7 +56,7 @@ test "with no time to think, she reads the single marches and otherwise can't te
   question = first(:alp, [[1], [1, 4]], [])
   study = Study.of(:alp, question.postcards, work: 0)
   expect answer_from(study, question) == leads(5, 9)
-  expect answer_from(study, Question { ..question, map: trail_with(27, [(5, 9)]) }) == :cannot_tell
+  expect answer_from(study, first(:alp, [[1], [1, 4]], [(5, 9)])) == :cannot_tell
 }
 
 test "no list tells trails apart if they differ only behind a wall of slides" {
@@ -82,18 +82,19 @@ fn any_map(hidden: Layout, edit rng: Rng) -> Trail {
   map
 }
 
-fn any_question(grade: Grade, hidden: Layout, edit rng: Rng) -> Question {
+fn any_question(grade: Grade, hidden: Layout, edit rng: Rng) -> (Question, Layout) {
   scouts = min(rng.between(0, grade.scouts + 3), grade.scouts)
   postcards = hidden.any_postcards(scouts, 1, rng.between(1, 12), edit rng)
-  Question { grade, postcards, map: any_map(hidden, edit rng) }
+  map = any_map(hidden, edit rng)
+  (Question { grade, postcards, map: map.rests() }, layout_of(map))
 }
 
 test "on a hill or a fell, she gives the first answer that applies" (is_fell: Bool, seed: Int) {
   set_time_limit(120s)
   grade = if is_fell { Grade.fell } else { :hill }
   var rng = random.new(seed)
-  question = any_question(grade, any_trail(grade, edit rng), edit rng)
-  (map, trails) = (layout_of(question.map), possible_trails(grade, question.postcards))
+  (question, map) = any_question(grade, any_trail(grade, edit rng), edit rng)
+  trails = possible_trails(grade, question.postcards)
   settled = settled_on(trails)
   camps = List.filled_by(settled.size, camp => camp)
 
@@ -122,14 +123,14 @@ test "on an alp or a giant, all that she says is true" (is_giant: Bool, seed: In
   grade = if is_giant { Grade.giant } else { :alp }
   var rng = random.new(seed)
   hidden = any_trail(grade, edit rng)
-  question = any_question(grade, hidden, edit rng)
+  (question, map) = any_question(grade, hidden, edit rng)
   study = Study.of(grade, question.postcards, work: 10.pow(rng.between(3, 7)))
   trails = study.trails.map(layout_of)
   match answer_from(study, question) {
-    :erase(camp) => expect hidden.ends[camp] == camp and not question.map.is_quiet(camp)
+    :erase(camp) => expect hidden.ends[camp] == camp and map.ends[camp] != camp
     :draw(link) =>
-      expect hidden.rest(link.from) == link.to and question.map.rest(link.from) != link.to
-    :true_map => expect settled_on([hidden, layout_of(question.map)]).all(rest => rest is not none)
+      expect hidden.rest(link.from) == link.to and map.rest(link.from) != link.to
+    :true_map => expect settled_on([hidden, map]).all(rest => rest is not none)
     :scout(marches) =>
       expect tells_apart(trails, marches) and question.postcards.size < grade.scouts
     :in_doubt(camp) => expect settled_on(trails)[camp] is none
@@ -160,9 +161,12 @@ test "a player who does as she says maps every hill and every fell" {
 }
 
 // README.md reports these numbers.
+const alp_scouts = [11, 12, 9, 11, 9, 6, 11, 9, 12, 13, 11, 10, 14, 11, 10, 9, 8, 15, 9, 13]
+const giant_scouts = [18, 16, 11, 15, 15, 17, 15, 15, 14, 14, 19, 16, 18, 16, 12, 22, 14, 14, 14, 18]
+
 test "a player who does as she says maps Alps 1 to 20, and Giants 1 to 20" {
   set_time_limit(5m)
-  (grade, fewest, most) = each((Grade.alp, 6, 15), (Grade.giant, 11, 22))
-  scouts = List.filled_by(20, index => follow_her(grade, index + 1))
-  expect scouts.min() == fewest and scouts.max() == most
+  index = each(0..20)
+  expect follow_her(:alp, index + 1) == alp_scouts[index]
+  expect follow_her(:giant, index + 1) == giant_scouts[index]
 }

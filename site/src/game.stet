@@ -11,8 +11,8 @@ pub Move is Json
 
 pub data Postcard { marches: List<March>, camp: Camp }
 
-// All that the guide is shown.
-pub data Question { grade: Grade, postcards: List<Postcard>, map: Trail }
+// All that the guide is shown. For each camp, `map` has where the player's map leaves a climber.
+pub data Question { grade: Grade, postcards: List<Postcard>, map: List<Camp> }
 
 pub type Game {
   mountain: Mountain,
@@ -81,7 +81,7 @@ pub fn Game.scouts_left(self) -> Size { @mountain.id.grade.scouts - @postcards.s
 pub fn Game.is_over(self) -> Bool { @last_climb is not none }
 
 pub fn Game.question(self) -> Question {
-  Question { grade: @mountain.id.grade, postcards: @postcards, map: @map }
+  Question { grade: @mountain.id.grade, postcards: @postcards, map: @map.rests() }
 }
 
 pub fn Game.can_ask(self) -> Bool { not @is_over() and @answer is none }

@@ -2,7 +2,7 @@
 // rules, so nothing that's saved gives the trail away.
 import json { Json }
 
-import ./game { Game, Move, Postcard }
+import ./game { Game, Move, Postcard, Question }
 import ./mountain { Grade, Mountain, MountainId, Number, last_number }
 
 pub type Stars = Int where 0 <= it <= 3
@@ -18,6 +18,10 @@ pub data Logbook is Json { entries: List<Entry> = [] }
 fn Logbook.entry(self, id: MountainId) -> Entry? { @entries.first_where(entry => entry.id == id) }
 
 pub fn Logbook.moves(self, id: MountainId) -> List<Move> { @entry(id)?.moves else [] }
+
+pub fn Logbook.question(self, mountain: Mountain) -> Question {
+  Game.replay(mountain, @moves(mountain.id)).question()
+}
 
 // Returns false, and records nothing, if the rules refuse the move.
 pub fn Logbook.record(edit self, mountain: Mountain, move: Move) -> Bool {

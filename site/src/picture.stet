@@ -1,4 +1,5 @@
 // The picture of the mountain, with the trail and its camps.
+import ./asking
 import ./camps { CampButton }
 import ./climber
 import ./layout
@@ -42,5 +43,6 @@ pub view Picture() {
     } else if play.shown == :plan {
       <climber.Planning/>
     }
+    <asking.Pointers/>
   </svg>
 }

@@ -1,12 +1,14 @@
 // The game that's being played, and the list of marches that's being written for it.
 import storage
+import worker
 import extra/sortable
 import widgets/dialog
 import widgets/toasts
 
 import ./address
+import ./counsel
 import ./evidence
-import ./game { Game, Move }
+import ./game { Game, Move, Question }
 import ./logbook { Logbook }
 import ./mountain { Mountain, MountainId }
 import ./trail { Camp, Link, March, longest_list, longest_march }
@@ -73,15 +75,35 @@ pub fn shown_marches() -> List<March> {
 }
 
 pub fn open(wanted: MountainId) {
+  ask_guide.stop()
   @id = wanted
   set_plan([])
   lift_cloud()
 }
 
-// Returns false if the rules refuse the move.
-pub fn make(move: Move) -> Bool {
+// Returns false if the rules refuse the move, or if it answers a question that's out of date.
+pub fn make(move: Move, in_answer_to: Question? = none) -> Bool {
   climbed = copy @mountain
-  @saved.change(book => book.record(climbed, move))
+  @saved.change(book => {
+    is_stale = in_answer_to is some(question) and question != book.question(climbed)
+    not is_stale and book.record(climbed, move)
+  })
+}
+
+// She thinks in a worker, so play goes on meanwhile. Her answer is shown only from the logbook, so
+// it's never seen without being paid for.
+pub action ask_guide() {
+  skip if running
+
+  if not @game.can_ask() { return }
+  question = @game.question()
+  answer = await worker.run(() => counsel.answer(question)) else {
+    return toasts.show("The guide couldn't be reached, so no answer was counted.", kind: :error)
+  }
+
+  if not make(:ask(answer), in_answer_to: question) and @game.can_ask() {
+    toasts.show("Your map or postcards changed while she was thinking, so no answer was counted.")
+  }
 }
 
 pub fn add_march(march: March) {

@@ -1,6 +1,6 @@
 // Steps that the page tests share. Unless a test says otherwise it's on Hill 1, which has a rope
 // from 2 to 9 and a slide from 13 to 6, a deadline of 3 days, 10 scouts and a par of 7.
-import test_tabs { BrowserTab, css }
+import test_tabs { BrowserTab, becomes_true, css }
 
 pub fn write(tab: BrowserTab, marches: [Int]) {
   for march in marches { tab.click("March {march}") }
@@ -25,6 +25,15 @@ pub fn draw(tab: BrowserTab, from: Int, to: Int) {
 }
 
 pub fn advice(tab: BrowserTab) -> Text { tab.texts(css(".advice")).join("") }
+
+pub fn answer(tab: BrowserTab) -> Text { tab.texts(css(".answer")).join("") }
+
+// Asks the guide, and waits for what she says.
+pub fn ask(tab: BrowserTab) -> Text {
+  tab.click("Ask the guide")
+  expect becomes_true(3s, () => answer(tab) != "")
+  answer(tab)
+}
 
 pub fn set_off(tab: BrowserTab, marches: [Int]) {
   write(tab, marches)

@@ -62,6 +62,12 @@ pub fn Trail.rest(self, camp: Camp) -> Camp {
   @sites[camp].rest
 }
 
+pub fn Trail.rests(self) -> List<Camp> {
+  claim result.size == @summit() + 1 and every camp, rest in result { rest == @rest(camp) }
+
+  @sites.map(site => site.rest)
+}
+
 // The links, from the lowest start to the highest.
 pub fn Trail.links(self) -> List<Link> {
   claim every link in result { link.from != link.to and link.to == @next(link.from) }
@@ -216,7 +222,7 @@ pub fn Trail.acts_like(self, other: Trail) -> Bool {
     == (@summit() == other.summit()
       and every camp in 0..=@summit() { @rest(camp) == other.rest(camp) })
 
-  @sites.map(site => site.rest) == other.sites.map(site => site.rest)
+  @rests() == other.rests()
 }
 
 // No list of marches can tell a true map from the trail, so a route that's planned on it works.
