@@ -54,6 +54,49 @@ test "she talks the player to a true map, and draws none of it herself" {
 
   climb(tab, [2, 1, 4])
   expect tab.count(css(".earned")) == 3 and not tab.is_visible("Ask the guide")
+  tab.click("Logbook")
+  expect tab.texts(css("th"))[3..] == ["Scouts", "Answers", "Stars"]
+  expect tab.texts(css("td"))[3..] == ["2", "4", "★★★"]
+}
+
+test "answers and scouts add up against the par" {
+  tab = open_tab("/")
+  scout(tab, [2, 4])
+  scout(tab, [2])
+  draw(tab, 3, 10)
+  _ = ask(tab)
+  tab.click("Erase the rope from 3 to 10")
+  for (from, to) in [(2, 9), (13, 6)] {
+    _ = ask(tab)
+    draw(tab, from, to)
+  }
+
+  _ = ask(tab)
+  (more, stars, spent): (Int, Int, Text) = each(
+    (1, 3, "3 scouts and took 4 answers, which count as 7"),
+    (2, 2, "4 scouts and took 4 answers, which count as 8"),
+  )
+  for _ in 0..more { scout(tab, [1]) }
+  climb(tab, [2, 1, 4])
+  expect tab.count(css(".earned")) == stars
+  expect tab.is_visible("Do that with 7 scouts or fewer, like the old guide (you sent {spent})")
+}
+
+test "the help gives her price, and all that she assumes" {
+  tab = open_tab("/")
+  tab.click("How to play")
+  for words in [
+    "gives all your postcards",
+    "the grade's numbers of ropes and slides",
+    "5 to 10 camps long",
+    "none touches base camp or the summit",
+    "no loop",
+    "on a hill or a fell no chain",
+    "no use of the deadline or the par",
+    "counts as one scout against the par",
+  ] {
+    expect tab.has_text(css("dialog h3 ~ ul"), words)
+  }
 }
 
 test "with no scout left, she points at the camp in doubt until the last climber goes" {

@@ -128,8 +128,7 @@ test "on an alp or a giant, all that she says is true" (is_giant: Bool, seed: In
   trails = study.trails.map(layout_of)
   match answer_from(study, question) {
     :erase(camp) => expect hidden.ends[camp] == camp and map.ends[camp] != camp
-    :draw(link) =>
-      expect hidden.rest(link.from) == link.to and map.rest(link.from) != link.to
+    :draw(link) => expect hidden.rest(link.from) == link.to and map.rest(link.from) != link.to
     :true_map => expect settled_on([hidden, map]).all(rest => rest is not none)
     :scout(marches) =>
       expect tells_apart(trails, marches) and question.postcards.size < grade.scouts
@@ -162,7 +161,10 @@ test "a player who does as she says maps every hill and every fell" {
 
 // README.md reports these numbers.
 const alp_scouts = [11, 12, 9, 11, 9, 6, 11, 9, 12, 13, 11, 10, 14, 11, 10, 9, 8, 15, 9, 13]
-const giant_scouts = [18, 16, 11, 15, 15, 17, 15, 15, 14, 14, 19, 16, 18, 16, 12, 22, 14, 14, 14, 18]
+
+const giant_scouts = [
+  18, 16, 11, 15, 15, 17, 15, 15, 14, 14, 19, 16, 18, 16, 12, 22, 14, 14, 14, 18,
+]
 
 test "a player who does as she says maps Alps 1 to 20, and Giants 1 to 20" {
   set_time_limit(5m)

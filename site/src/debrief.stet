@@ -9,8 +9,6 @@ import ./trail { March }
 import ./words
 
 pub view Debrief(ending: Ending) {
-  live scouts = play.game.postcards.size
-
   <section class="debrief" aria-label="How it went">
     <h2 tabindex="-1" autofocus>
       {if ending.has_summited { "Summit!" } else { "Turned back" }}
@@ -20,7 +18,7 @@ pub view Debrief(ending: Ending) {
       <Star is_earned={ending.has_summited}>"Reach the summit in {play.game.deadline()} days"</Star>
       <Star is_earned={ending.is_mapped}>"Map every rope and slide, and nothing else"</Star>
       <Star is_earned={ending.is_up_to_par}>
-        "Do that with {play.game.par()} scouts or fewer, like the old guide (you sent {@scouts})"
+        "Do that with {play.game.par()} scouts or fewer, like the old guide ({spent()})"
       </Star>
     </ul>
     <div class="replays">
@@ -29,6 +27,13 @@ pub view Debrief(ending: Ending) {
     </div>
     <Onward/>
   </section>
+}
+
+// What counted against the par.
+fn spent() -> Text {
+  (scouts, answers) = (play.game.postcards.size, play.game.paid_answers.size)
+  if answers == 0 { return "you sent {scouts}" }
+  "you sent {scouts.with_noun("scout", "scouts")} and took {answers.with_noun("answer", "answers")}, which count as {scouts + answers}"
 }
 
 view Onward() {

@@ -51,12 +51,37 @@ pub view HelpDialog(on.close) {
       </li>
       <li>"The last climber has one try. The deadline is exactly as long as the best route."</li>
       <li>
-        "There's a star for the summit, one for a true map, and one for making that map with no more scouts than the old guide needed."
+        "There's a star for the summit, one for a true map, and one for making that map within par, which is how many scouts the old guide needed."
       </li>
     </ul>
+    <AboutTheGuide/>
     <shortcuts.Sheet commands={keys.commands}/>
     <footer><button class="primary" on.click={on.close()}>"Got it"</button></footer>
   </dialog.Dialog>
+}
+
+view AboutTheGuide() {
+  <h3>"Asking the guide"</h3>
+  <p>
+    "Until the last climber goes, you can ask the old guide. She can't see through the cloud either, so she reasons from your postcards."
+  </p>
+  <ul>
+    <li>
+      "She thinks of every possible trail. That's one which gives all your postcards, and has the grade's numbers of ropes and slides. Each is {shortest_link} to {longest_link} camps long, and none touches base camp or the summit. There's no loop, and on a hill or a fell no chain. She makes no use of the deadline or the par."
+    </li>
+    <li>
+      "A camp is settled if a climber who camps there ends the night in the same place on every possible trail."
+    </li>
+    <li>
+      "She tells you the first of these that she can: a line to erase, where a settled camp really leads, that your map is true, a list worth scouting, or a camp that's still in doubt. She never draws, erases or sends anything herself."
+    </li>
+    <li>
+      "On the alps and giants she may pass over what she can't work out in time. If she can't tell at all, that's free."
+    </li>
+    <li>
+      "Any other answer counts as one scout against the par, for the third star, but uses up no scout. It stays until you send a scout or change your map, and asking again before then costs nothing."
+    </li>
+  </ul>
 }
 
 view Example() {

@@ -1,2 +1,2 @@
-.logbook { width: 44rem }
+.logbook { width: 50rem }
 .stars { color: var(--rope); font-size: 1.1rem }

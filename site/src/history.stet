@@ -9,7 +9,7 @@ import ./mountain { Grade, MountainId, Number }
 import ./play
 import ./words
 
-data Row { name: Text, grade: Grade, number: Number, scouts: Int, result: Text, stars: Int }
+data Row { name: Text, grade: Grade, number: Number, scouts: Int, answers: Int, result: Text, stars: Int }
 Row is fields.Fields
 
 fn row_of(entry: Entry) -> Row {
@@ -18,6 +18,7 @@ fn row_of(entry: Entry) -> Row {
     grade: entry.id.grade,
     number: entry.id.number,
     scouts: entry.moves.count(move => move is :scout(_)),
+    answers: entry.moves.count(move => move is :ask(answer) and answer.is_paid()),
     result: match entry.outcome {
       some(outcome) => if outcome.has_summited { "Summit" } else { "Turned back" }
       none => "In cloud"
@@ -34,6 +35,7 @@ pub view LogbookDialog(on.close) {
     data_table.column("grade", "Grade", width: 130),
     data_table.column("result", "Result"),
     data_table.column("scouts", "Scouts", width: 90, numeric: true),
+    data_table.column("answers", "Answers", width: 100, numeric: true),
     data_table.column("stars", "Stars", width: 90, numeric: true),
   ]
   live table =

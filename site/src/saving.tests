@@ -192,9 +192,9 @@ test "the logbook lists each mountain, newest first, and leads back to it" {
   tab.click("Logbook")
   expect tab.is_visible("1 summit and 3 stars")
   expect tab.texts(css("td:not(:first-child)")) == [
-    "Alp no. 1", "In cloud", "1", "☆☆☆",
-    "Hill no. 2", "Turned back", "0", "☆☆☆",
-    "Hill no. 1", "Summit", "2", "★★★",
+    "Alp no. 1", "In cloud", "1", "0", "☆☆☆",
+    "Hill no. 2", "Turned back", "0", "0", "☆☆☆",
+    "Hill no. 1", "Summit", "2", "0", "★★★",
   ]
   tab.click("The Shy Shepherd")
   expect tab.is_visible("Summit!") and tab.count(css("dialog")) == 0
