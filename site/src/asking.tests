@@ -1,5 +1,6 @@
 // Page tests for asking the old guide.
-import test_tabs { BrowserTab, css, open_tab, wait }
+import random
+import test_tabs { BrowserTab, css, open_blank_tab, open_tab, wait }
 
 import ./app
 import ./steps { answer, ask, climb, draw, plan, scout, write }
@@ -117,4 +118,97 @@ test "she reads the postcards on a fell, an alp and a giant" {
   scout(tab, first)
   scout(tab, second)
   expect ask(tab).starts_with(words)
+}
+
+test "an answer outlasts a visit elsewhere, a new list, and drawing the same link again" {
+  tab = open_tab("/")
+  draw(tab, 3, 10)
+  offer = ask(tab)
+  tab.click("Fell")
+  expect answer(tab) == "" and tally(tab) == "0 scouts sent · 0 answers taken"
+  tab.back()
+  write(tab, [1])
+  draw(tab, 3, 10)
+  expect answer(tab) == offer and tally(tab) == "0 scouts sent · 1 answer taken"
+  expect tab.is_visible("Asking again is free, until you send a scout or change your map.")
+  tab.click("Send Ada to scout")
+  expect answer(tab) == "" and tally(tab) == "1 scout sent · 1 answer taken"
+}
+
+test "a double click, or two tabs that ask at once, pay for one answer" {
+  (first, second) = (open_tab("/"), open_tab("/"))
+  first.double_click("Ask the guide")
+  expect first.is_visible("She's reading your postcards…")
+  second.click("Ask the guide")
+  wait(1s)
+  expect answer(first) != "" and answer(second) == answer(first)
+  expect [first, second].all(tab => tally(tab) == "0 scouts sent · 1 answer taken")
+}
+
+test "an answer that's overtaken by a move in either tab is neither shown nor paid for" {
+  (first, second) = (open_tab("/"), open_tab("/"))
+  first.click("Ask the guide")
+  mover = if each(true, false) { first } else { second }
+  if each(true, false) { scout(mover, [2]) } else { draw(mover, 3, 10) }
+  wait(1s)
+  expect answer(first) == "" and tally(first).ends_with("0 answers taken")
+  expect first.has_text(css("body"), "changed while she was thinking, so no answer was counted.")
+}
+
+test "an answer that the player doesn't wait for is neither shown nor paid for" {
+  tab = open_tab("/")
+  tab.click("Ask the guide")
+  if each(true, false) { tab.reload() } else { tab.visit("/?grade=hill&number=2") }
+  wait(1s)
+  expect answer(tab) == "" and tab.stored(:local, "logbook") is none
+}
+
+// Hill 2 would be asked the very same question, so only the mountain tells them apart.
+test "an answer isn't charged to the next mountain" {
+  tab = open_tab("/?grade=hill&number=2")
+  tab.click("Alp")
+  tab.click("Hill")
+  tab.click("Ask the guide")
+  tab.back()
+  tab.back()
+  wait(1s)
+  expect tab.address() == "/?grade=hill&number=2" and tab.stored(:local, "logbook") is none
+}
+
+fn giant_after(moves: [Text]) -> BrowserTab {
+  tab = open_blank_tab()
+  entry = `{"id":{"grade":"giant","number":1},"moves":[` + moves.join(",") + "]}"
+  tab.store(:local, "logbook", `{"entries":[` + entry + "]}")
+  tab.visit("/")
+  tab
+}
+
+test "when long lists are too much for her, she says so for free" {
+  set_time_limit(120s)
+  var rng = random.new(1)
+  tab = giant_after(List.filled_by(14, _ => {
+    `{"scout":[` + List.filled_by(12, _ => "{rng.between(1, 4)}").join(",") + "]}"
+  }))
+
+  expect ask(tab).starts_with("I can't tell, so this one's free.")
+  tab.reload()
+  expect answer(tab).starts_with("I can't tell")
+    and tally(tab) == "14 scouts sent · 0 answers taken"
+  tab.click("Logbook")
+  expect tab.texts(css("td"))[3..5] == ["14", "0"]
+}
+
+test "a saved answer that names no camp on the mountain doesn't break the page" {
+  tab = giant_after([`{"ask":{"draw":{"from":99,"to":3}}}`])
+  expect pointed_at(tab) == [3] and tally(tab) == "0 scouts sent · 1 answer taken"
+}
+
+test "on a phone, her words and her pointers are on screen together" {
+  tab = giant_after([`{"scout":[4,4,4]}`, `{"scout":[4,4,4,2]}`])
+  tab.resize(320, 640)
+  _ = ask(tab)
+  (picture, words) = (tab.bounding_box(css(".picture")), tab.bounding_box(css(".answer")))
+  expect words.y + words.height - picture.y < 640.0
+  expect tab.bounding_boxes(css(".ring")).count(ring => ring.width > 26.0) == 2
+  expect not tab.overflows_horizontally(css("html, .desk"))
 }

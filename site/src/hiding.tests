@@ -3,7 +3,7 @@ import test_tabs { BrowserTab, css, open_tab }
 
 import ./app
 import ./mountain { Grade, Mountain, MountainId, Number }
-import ./steps { draw, scout, write }
+import ./steps { ask, draw, scout, write }
 import ./trail { March }
 import ./words
 
@@ -87,11 +87,13 @@ test "nothing on the page gives the trail away" {
 
   on_both(twins, tab => scout(tab, [1]))
   on_both(twins, tab => scout(tab, marches))
+  on_both(twins, tab => { _ = ask(tab) })
   expect_same_elements(twins)
 
   // The map is made true of one mountain, and so is wrong about the other.
   for link in trails[0].links() { on_both(twins, tab => draw(tab, link.from, link.to)) }
   on_both(twins, tab => write(tab, marches[..3]))
+  on_both(twins, tab => { _ = ask(tab) })
   expect_same_elements(twins)
 
   hidden = trails[1].links()[0]

@@ -130,6 +130,7 @@ test "the advice says that a map which beats the deadline must be wrong" {
   tab.click("Ada, from camp 4")
   expect advice(tab)
     == "Your map must be wrong, since it has a way up in 1 day and the best route takes 3."
+  expect tab.is_visible("1 scout sent · 0 answers taken")
 
   draw(tab, 1, 10)
   scout(tab, [1])

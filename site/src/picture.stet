@@ -37,12 +37,12 @@ pub view Picture() {
       for link in play.links_met key link.from { <LinkDrawing link={link} look={:real}/> }
     }
     if pencil.preview is some(link) { <LinkDrawing link={link} look={:preview}/> }
+    <asking.Pointers/>
     for camp in 0..=@grade.summit() { <CampButton camp={camp}/> }
     if play.game.ending() is some(ending) {
       <climber.Climbing key={play.showings} trail={ending.trail} marches={play.shown_marches()}/>
     } else if play.shown == :plan {
       <climber.Planning/>
     }
-    <asking.Pointers/>
   </svg>
 }
