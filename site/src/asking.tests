@@ -2,7 +2,6 @@
 import random
 import test_tabs { BrowserTab, css, open_blank_tab, open_tab, wait }
 
-import ./app
 import ./steps { answer, ask, climb, draw, plan, scout, write }
 
 with test_tabs

@@ -2,14 +2,47 @@
 import ./answer { Answer }
 import ./game { Question }
 import ./route { all_marches }
-import ./study { Study }
+import ./study { Study, is_possible }
 import ./trail { Camp, Link, March, Trail, base_camp, longest_list }
 
+// Whether what she states is so, and is news to a player with this map.
+spec fn is_true_of(answer: Answer, trail: Trail, map: [Camp]) -> Bool {
+  require map.size == trail.summit() + 1
+
+  match answer {
+    :erase(camp) => camp <= trail.summit() and trail.is_quiet(camp) and map[camp] != camp
+    :draw(link) =>
+      link.from <= trail.summit() and trail.rest(link.from) == link.to and map[link.from] != link.to
+    :true_map => every camp in 0..=trail.summit() { map[camp] == trail.rest(camp) }
+    :scout(_) | :in_doubt(_) | :cannot_tell => true
+  }
+}
+
 export fn answer(question: Question) -> Answer {
+  require question.map.size == question.grade.summit() + 1
+
+  // She never has a real link erased or a false one drawn, and never calls a wrong map true.
+  claim every trail: Trail {
+    if is_possible(trail, question.grade, question.postcards) {
+      is_true_of(result, trail, question.map)
+    }
+  }
+
+  // She offers no list unless there's a scout to take it.
+  claim if result is :scout(_) { question.postcards.size < question.grade.scouts }
+
   answer_from(Study.of(question.grade, question.postcards), question)
 }
 
 fn answer_from(study: Study, question: Question) -> Answer {
+  claim every trail: Trail {
+    if study.is_true_of(trail) and question.map.size == study.rests.size {
+      is_true_of(result, trail, question.map)
+    }
+  }
+
+  claim if result is :scout(_) { question.postcards.size < question.grade.scouts }
+
   map = question.map
   for camp, rest in study.rests {
     if rest == camp and map[camp] != camp { return :erase(camp) }

@@ -81,6 +81,11 @@ pub fn Game.scouts_left(self) -> Size { @mountain.id.grade.scouts - @postcards.s
 pub fn Game.is_over(self) -> Bool { @last_climb is not none }
 
 pub fn Game.question(self) -> Question {
+  claim result.grade == @mountain.id.grade and result.postcards == @postcards
+  claim every card in result.postcards { @mountain.trail.finish(card.marches) == card.camp }
+  claim result.map.size == @map.summit() + 1
+    and every camp, rest in result.map { rest == @map.rest(camp) }
+
   Question { grade: @mountain.id.grade, postcards: @postcards, map: @map.rests() }
 }
 

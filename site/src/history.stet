@@ -9,7 +9,16 @@ import ./mountain { Grade, MountainId, Number }
 import ./play
 import ./words
 
-data Row { name: Text, grade: Grade, number: Number, scouts: Int, answers: Int, result: Text, stars: Int }
+data Row {
+  name: Text,
+  grade: Grade,
+  number: Number,
+  scouts: Int,
+  answers: Int,
+  result: Text,
+  stars: Int,
+}
+
 Row is fields.Fields
 
 fn row_of(entry: Entry) -> Row {

@@ -46,7 +46,9 @@ pub fn Layout.suits(self, grade: Grade) -> Bool {
   @ends.size == summit + 1 and (ropes, slides) == (grade.ropes, grade.slides)
 }
 
-fn bare(grade: Grade) -> Layout { Layout { ends: List.filled_by(grade.summit() + 1, camp => camp) } }
+fn bare(grade: Grade) -> Layout {
+  Layout { ends: List.filled_by(grade.summit() + 1, camp => camp) }
+}
 
 // Every trail that gives these postcards. There are too many to list on an alp or a giant.
 pub fn possible_trails(grade: Grade, postcards: [Postcard]) -> List<Layout> {

@@ -97,9 +97,10 @@ pub action ask_guide() {
 
   if not @game.can_ask() { return }
   question = @game.question()
-  answer = await worker.run(() => counsel.answer(question)) else {
-    return toasts.show("The guide couldn't be reached, so no answer was counted.", kind: :error)
-  }
+  answer = await worker.run(() => counsel.answer(question)) else return toasts.show(
+    "The guide couldn't be reached, so no answer was counted.",
+    kind: :error,
+  )
 
   if not make(:ask(answer), in_answer_to: question) and @game.can_ask() {
     toasts.show("Your map or postcards changed while she was thinking, so no answer was counted.")

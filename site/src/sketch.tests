@@ -10,12 +10,19 @@ fn search(grade: Grade, postcards: [Postcard], work: Int, is_wandering: Bool = f
   Sketch(grade).finish(clues, edit effort)
 }
 
-// All that the guide states rests on this.
+// The model's words, and the proofs', have to agree on which trails suit a grade.
+fn is_suitable(trail: Trail, grade: Grade) -> Bool {
+  tested claim result == suits(trail, grade)
+
+  layout_of(trail).suits(grade)
+}
+
+// The guide is proved right about every possible trail, so all that she states rests on this.
 test "every mountain's own trail is a possible one" {
   set_time_limit(120s)
   grade = each(Grade.hill, :fell, :alp, :giant)
   for number in 1..=last_number {
-    expect layout_of(Mountain.deal(MountainId { grade, number }).trail).suits(grade)
+    expect is_suitable(Mountain.deal(MountainId { grade, number }).trail, grade)
   }
 }
 

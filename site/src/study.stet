@@ -3,8 +3,8 @@ import random
 
 import ./game { Postcard }
 import ./mountain { Grade }
-import ./sketch { Clue, Effort, Sketch }
-import ./trail { Camp, Trail, base_camp }
+import ./sketch { Clue, Effort, Sketch, suits }
+import ./trail { Camp, Trail, a_climb_ends_at_rest, a_climb_goes_on, base_camp }
 
 // How much work she does before she passes over the rest. An alp or a giant gets about half a
 // second of a laptop's time, which leaves room for a phone. The others need far less, and get all
@@ -33,7 +33,25 @@ pub type Study {
   effort: Effort,
 }
 
+pub spec fn is_possible(trail: Trail, grade: Grade, postcards: [Postcard]) -> Bool {
+  suits(trail, grade) and every card in postcards { trail.finish(card.marches) == card.camp }
+}
+
+// Whether all that she has settled is true of this trail.
+pub spec fn Study.is_true_of(self, trail: Trail) -> Bool {
+  @rests.size == trail.summit() + 1
+    and every camp, rest in @rests { rest is none or rest == trail.rest(camp) }
+}
+
+spec fn Study.admits(self, trail: Trail) -> Bool {
+  @is_true_of(trail) and @start.leads_to(trail, @clues)
+}
+
 pub fn Study.of(grade: Grade, postcards: [Postcard], work: Int? = none) -> Study {
+  claim every trail: Trail {
+    if is_possible(trail, grade, postcards) { result.is_true_of(trail) }
+  }
+
   var study = Study {
     rests: List.filled(grade.summit() + 1, none),
     start: Sketch(grade),
@@ -44,6 +62,20 @@ pub fn Study.of(grade: Grade, postcards: [Postcard], work: Int? = none) -> Study
   study.settle(grade.summit(), grade.summit())
   var long_clues = List<Clue>()
   for card in postcards {
+    invariant every trail: Trail {
+      if is_possible(trail, grade, postcards) {
+        study.admits(trail) and every clue in long_clues { clue.holds_on(trail) }
+      }
+    }
+
+    prove every trail: Trail {
+      if is_possible(trail, grade, postcards) {
+        card.camp <= trail.summit() and trail.is_quiet(card.camp)
+      }
+    } by {
+      a_climb_ends_at_rest(trail, card.marches, base_camp)
+    }
+
     study.settle(card.camp, card.camp)
     clue = clue_from(card, postcards)
     if clue.marches is [march] {
@@ -71,10 +103,32 @@ pub fn Study.is_in_doubt(self, camp: Camp) -> Bool {
 
 // If a list goes on from another card's, then its scout went on from that card's camp.
 fn clue_from(card: Postcard, postcards: [Postcard]) -> Clue {
+  claim every trail: Trail {
+    if every other in postcards { trail.finish(other.marches) == other.camp } {
+      result.holds_on(trail) == (trail.finish(card.marches) == card.camp)
+    }
+  }
+
+  claim result.is_reached and result.camp == card.camp
+
   var clue = Clue { from: base_camp, marches: card.marches, camp: card.camp }
   for other in postcards {
+    invariant clue.is_reached and clue.camp == card.camp
+    invariant every trail: Trail {
+      if every known in postcards { trail.finish(known.marches) == known.camp } {
+        trail.finish(clue.marches, from: clue.from) == trail.finish(card.marches)
+      }
+    }
+
     days_left = card.marches.size - other.marches.size
     if 0 < days_left < clue.marches.size and card.marches[..other.marches.size] == other.marches {
+      prove every trail: Trail {
+        trail.finish(card.marches)
+          == trail.finish(card.marches[other.marches.size..], from: trail.finish(other.marches))
+      } by {
+        a_climb_goes_on(trail, card.marches, other.marches.size, base_camp)
+      }
+
       clue = Clue { from: other.camp, marches: card.marches[other.marches.size..], camp: card.camp }
     }
   }
@@ -84,15 +138,34 @@ fn clue_from(card: Postcard, postcards: [Postcard]) -> Clue {
 
 // Nothing begins where a climber ends the night, so that settles a second camp.
 fn Study.settle(edit self, camp: Camp, rest: Camp) {
+  claim every trail: Trail {
+    if (old self).admits(trail) and camp <= trail.summit() and trail.rest(camp) == rest {
+      @admits(trail)
+    }
+  }
+
   if camp != rest and @rests[camp] is none { @clues.insert(0, night_at(camp, rest)) }
   @rests[camp] = rest
   @rests[rest] = rest
-  @start.open = @start.open.minus(rest)
+  @start.close(rest)
 }
 
-fn night_at(camp: Camp, rest: Camp) -> Clue { Clue { from: camp - 1, marches: [1], camp: rest } }
+fn night_at(camp: Camp, rest: Camp) -> Clue {
+  claim result.is_reached and result.camp == rest
+  claim every trail: Trail {
+    if camp <= trail.summit() {
+      trail.finish(result.marches, from: result.from) == trail.rest(camp)
+    }
+  }
+
+  Clue { from: camp - 1, marches: [1], camp: rest }
+}
 
 fn Study.think(edit self) {
+  claim every trail: Trail {
+    if (old self).admits(trail) { @admits(trail) }
+  }
+
   @go_over_camps(glance)
   @vary_trails()
   @go_over_camps(look)
@@ -103,9 +176,17 @@ fn Study.think(edit self) {
 // Each camp is compared with her first trail, or with bare ground if she has none. It's settled if
 // no possible trail differs there, and one that does puts it in doubt.
 fn Study.go_over_camps(edit self, work: Int) {
+  claim every trail: Trail {
+    if (old self).admits(trail) { @admits(trail) }
+  }
+
   if @trails.is_empty() { _ = @rules_out(copy @start, [], work / 2) }
 
   for camp in base_camp + 1..@rests.size {
+    invariant every trail: Trail {
+      if (old self).admits(trail) { @admits(trail) }
+    }
+
     if @rests[camp] is not none or @is_in_doubt(camp) { continue }
     rest = @trails.first()?.rest(camp) else camp
     differs = Clue { ..night_at(camp, rest), is_reached: false }
@@ -114,8 +195,16 @@ fn Study.go_over_camps(edit self, work: Int) {
 }
 
 fn Study.vary_trails(edit self) {
+  claim every trail: Trail {
+    if (old self).admits(trail) { @admits(trail) }
+  }
+
   @effort.is_wandering = true
   for _ in 0..variations {
+    invariant every trail: Trail {
+      if (old self).admits(trail) { @admits(trail) }
+    }
+
     links = (@effort.rng.choice(@trails) else break).links()
     var sketch = copy @start
     for link in @effort.rng.sample(links, max(links.size - links_varied, 0)) {
@@ -131,6 +220,15 @@ fn Study.vary_trails(edit self) {
 // Whether she can show, with this much work, that no possible trail fits the sketch and the
 // suppositions. If she finds one, she keeps it.
 fn Study.rules_out(edit self, take sketch: Sketch, suppositions: [Clue], work: Int) -> Bool {
+  claim identical(self, Study { ..old self, trails: @trails, effort: @effort })
+  claim if result {
+    every trail: Trail {
+      if (old sketch).leads_to(trail, @clues) {
+        any clue in suppositions { not clue.holds_on(trail) }
+      }
+    }
+  }
+
   held_back = max(@effort.work_left - work, 0)
   @effort.work_left -= held_back
   finding = sketch.finish(suppositions + @clues, edit @effort)

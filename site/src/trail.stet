@@ -260,6 +260,48 @@ proof fn the_same_links_end_alike(map: Trail, truth: Trail, from: Camp) {
   if not truth.is_quiet(from) { the_same_links_end_alike(map, truth, truth.next(from)) }
 }
 
+pub proof fn a_climb_goes_on(trail: Trail, marches: [March], day: Int, from: Camp) {
+  require 0 <= day <= marches.size
+  claim trail.finish(marches, from: from)
+    == trail.finish(marches[day..], from: trail.finish(marches[..day], from: from))
+
+  if day > 0 {
+    a_climb_goes_on(trail, marches[1..], day - 1, trail.after(from, marches[0]))
+  }
+}
+
+pub proof fn a_climb_ends_at_rest(trail: Trail, marches: [March], from: Camp) {
+  require from <= trail.summit() and trail.is_quiet(from)
+  claim trail.is_quiet(trail.finish(marches, from: from))
+
+  if marches.size > 0 {
+    a_climb_ends_at_rest(trail, marches[1..], trail.after(from, marches[0]))
+  }
+}
+
+// Whether each of this trail's links is on the other too.
+pub spec fn Trail.is_part_of(self, whole: Trail) -> Bool {
+  @summit() == whole.summit()
+    and every camp in 0..=@summit() { @is_quiet(camp) or @next(camp) == whole.next(camp) }
+}
+
+// A chain on part of a trail is the beginning of the whole trail's chain.
+pub proof fn a_part_leads_the_same_way(part: Trail, whole: Trail, from: Camp) {
+  require part.is_part_of(whole) and from <= whole.summit()
+  decreases part.sites[from].hops
+  claim whole.rest(part.rest(from)) == whole.rest(from)
+  claim whole.sites[part.rest(from)].hops <= whole.sites[from].hops
+
+  if not part.is_quiet(from) { a_part_leads_the_same_way(part, whole, part.next(from)) }
+}
+
+pub proof fn a_real_link_closes_no_loop(part: Trail, whole: Trail, from: Camp) {
+  require part.is_part_of(whole) and from <= whole.summit() and not whole.is_quiet(from)
+  claim part.rest(whole.next(from)) != from
+
+  a_part_leads_the_same_way(part, whole, whole.next(from))
+}
+
 // One day of a climb, which marches from `start` to `stop` and spends the night at `rest`.
 pub data Day { start: Camp, stop: Camp, rest: Camp }
 
