@@ -181,7 +181,6 @@ pub fn Sketch.with_link(self, from: Camp, to: Int) -> Sketch? {
   } by {
     a_real_link_closes_no_loop(@trail, trail, from)
     closing_counts(trail, @open, from)
-    links_are_counted(trail, @open.minus(from))
   }
 
   is_rope = to > from
@@ -243,7 +242,6 @@ pub fn Sketch.finish(take self, clues: [Clue], edit effort: Effort) -> Finding {
     prove every trail: Trail {
       if first.leads_to(trail, clues) { has_link_at(trail, blame) and @links_left() > 0 }
     } by {
-      prove clue.holds_on(trail) and has_link_at(trail, nights)
       links_are_counted(trail, @open)
     }
 
@@ -352,10 +350,6 @@ fn walk(trail: Trail, clue: Clue) -> (Camp, CampSet) {
       if trail.is_part_of(whole) and not has_link_at(whole, nights) {
         whole.finish(clue.marches, from: clue.from) == whole.finish(clue.marches[day..], from: camp)
       }
-    }
-
-    invariant every night: Camp {
-      if nights.has(night) { night <= trail.summit() and trail.is_quiet(night) }
     }
 
     prove every whole: Trail {

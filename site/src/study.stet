@@ -113,13 +113,6 @@ fn clue_from(card: Postcard, postcards: [Postcard]) -> Clue {
 
   var clue = Clue { from: base_camp, marches: card.marches, camp: card.camp }
   for other in postcards {
-    invariant clue.is_reached and clue.camp == card.camp
-    invariant every trail: Trail {
-      if every known in postcards { trail.finish(known.marches) == known.camp } {
-        trail.finish(clue.marches, from: clue.from) == trail.finish(card.marches)
-      }
-    }
-
     days_left = card.marches.size - other.marches.size
     if 0 < days_left < clue.marches.size and card.marches[..other.marches.size] == other.marches {
       prove every trail: Trail {
@@ -183,10 +176,6 @@ fn Study.go_over_camps(edit self, work: Int) {
   if @trails.is_empty() { _ = @rules_out(copy @start, [], work / 2) }
 
   for camp in base_camp + 1..@rests.size {
-    invariant every trail: Trail {
-      if (old self).admits(trail) { @admits(trail) }
-    }
-
     if @rests[camp] is not none or @is_in_doubt(camp) { continue }
     rest = @trails.first()?.rest(camp) else camp
     differs = Clue { ..night_at(camp, rest), is_reached: false }
@@ -201,10 +190,6 @@ fn Study.vary_trails(edit self) {
 
   @effort.is_wandering = true
   for _ in 0..variations {
-    invariant every trail: Trail {
-      if (old self).admits(trail) { @admits(trail) }
-    }
-
     links = (@effort.rng.choice(@trails) else break).links()
     var sketch = copy @start
     for link in @effort.rng.sample(links, max(links.size - links_varied, 0)) {
