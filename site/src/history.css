@@ -1,2 +1,2 @@
-.logbook { width: 50rem }
+.logbook { width: 46rem }
 .stars { color: var(--rope); font-size: 1.1rem }
