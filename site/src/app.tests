@@ -175,11 +175,12 @@ test "the largest mountain and the longest list fit on a phone" {
   expect not tab.overflows_horizontally(css(".desk"))
 }
 
-// Giant 108 has the longest name, and "Turned back" is the longest result.
+// Giant 108 has the longest name, and "Turned back" is the longest result. The logbook is at its
+// tightest at 769, just before its rows become cards.
 test "nothing runs off the side of the page or a dialog, in a window of any size" {
   set_time_limit(120s)
   tab = open_tab("/?grade=giant&number=108")
-  tab.resize(each(320, 700, 800, 900, 1280), 740)
+  tab.resize(each(320, 700, 769, 800, 900, 1280), 740)
   tab.set_frame_rate(4)
   panes = css("html, .desk, dialog, dialog > *")
   for _ in 0..12 { tab.press("1") }

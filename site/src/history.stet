@@ -40,11 +40,11 @@ pub view LogbookDialog(on.close) {
   live rows = play.logbook.entries.reversed().map(row_of)
   live summits = play.logbook.entries.count(entry => entry.outcome?.has_summited == true)
   live columns = [
-    data_table.column("name", "Mountain", width: 194),
-    data_table.column("grade", "Grade", width: 116),
-    data_table.column("result", "Result", width: 108),
-    data_table.column("scouts", "Scouts", width: 90, numeric: true),
-    data_table.column("answers", "Answers", width: 98, numeric: true),
+    data_table.column("name", "Mountain", width: 190),
+    data_table.column("grade", "Grade", width: 114),
+    data_table.column("result", "Result", width: 104),
+    data_table.column("scouts", "Scouts", width: 88, numeric: true),
+    data_table.column("answers", "Answers", width: 96, numeric: true),
     data_table.column("stars", "Stars", width: 80, numeric: true),
   ]
   live table =
