@@ -155,8 +155,8 @@ fn follow_her(grade: Grade, number: Number) -> Int {
 
 test "a player who does as she says maps every hill and every fell" {
   set_time_limit(5m)
-  grade = each(Grade.hill, :fell)
-  for number in 1..=last_number { _ = follow_her(grade, number) }
+  (grade, most_scouts) = each((Grade.hill, 6), (Grade.fell, 10))
+  for number in 1..=last_number { expect follow_her(grade, number) <= most_scouts }
 }
 
 // README.md reports these numbers.
