@@ -1,6 +1,7 @@
 import random { Rng }
 
 import ./game { Game }
+import ./lines
 import ./model { Layout, any_trail, layout_of, possible_trails, settled_on }
 import ./mountain { Grade, Mountain, MountainId, Number, last_number }
 import ./trail { trail_with }
@@ -142,7 +143,7 @@ fn follow_her(grade: Grade, number: Number) -> Int {
   var game = Game(Mountain.deal(MountainId { grade, number }))
   loop {
     match answer(game.question()) {
-      :draw(link) => expect game.play(:draw(link))
+      :draw(link) => expect lines.refusal(grade, game.map, link) is none and game.play(:draw(link))
       :scout(marches) => expect game.play(:scout(marches))
       :true_map => break
       else => panic("she's stuck on {grade.name} {number}")

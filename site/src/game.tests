@@ -1,4 +1,5 @@
 import ./guide
+import ./lines
 import ./mountain { Grade, last_number }
 import ./route
 
@@ -126,7 +127,10 @@ test "every mountain can be won with three stars, and two scouts to spare" {
       game.postcards[game.postcards.size - 1].camp
     }) else panic("the guide gave up")
 
-    for link in survey.map.links() { expect game.play(:draw(link)) }
+    for link in survey.map.links() {
+      expect lines.refusal(grade, game.map, link) is none and game.play(:draw(link))
+    }
+
     expect game.play(:climb(route.best_route(game.map) else []))
     expect game.ending()?.stars() == 3
     expect game.postcards.size == game.par() and game.scouts_left() >= 2

@@ -30,6 +30,9 @@ const spare_scouts = 2
 pub const shortest_link = 5
 pub const longest_link = 10
 
+// A chain leaves a climber at least this many camps from its start.
+pub const shortest_chain = 2
+
 pub type Mountain {
   pub readonly id: MountainId,
   pub readonly trail: Trail,
@@ -109,6 +112,6 @@ fn is_legible(trail: Trail, grade: Grade) -> Bool {
     and Set.of(links.map(link => link.to)).size == links.size
     and links.all(link => {
       gain = trail.rest(link.from) - link.from
-      if link.is_rope() { gain >= 2 } else { gain <= -2 }
+      if link.is_rope() { gain >= shortest_chain } else { gain <= -shortest_chain }
     })
 }
