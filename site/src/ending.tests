@@ -105,8 +105,8 @@ test "the mountain can't be drawn on afterward, even with the pencil left out" {
   tab.click("Draw a rope or slide")
   tab.click("Camp 6")
   climb(tab, [1])
-  tab.hover("Camp 9")
-  expect tab.is_disabled("Camp 9") and tab.count(css(".span.preview, .anchor, .in-reach")) == 0
+  tab.hover("Camp 11")
+  expect tab.is_disabled("Camp 11") and tab.count(css(".span.preview, .anchor, .in-reach")) == 0
 }
 
 test "the climber meets each link before the cloud lifts, and ends at the right camp" {

@@ -41,12 +41,12 @@ test "drawn links are listed, counted, shown on the mountain and erased" {
   tab = open_tab("/")
   draw(tab, 11, 4)
   draw(tab, 3, 8)
-  draw(tab, 5, 1)
-  expect tab.texts(css(".ends")) == ["3 ↗ 8", "5 ↘ 1", "11 ↘ 4"]
+  draw(tab, 6, 1)
+  expect tab.texts(css(".ends")) == ["3 ↗ 8", "6 ↘ 1", "11 ↘ 4"]
   expect tab.is_visible("Ropes 1 of 1 · Slides 2 of 1")
   expect tab.attribute(css(".span.rope"), "aria-label") == "rope from 3 to 8"
   expect tab.count(css(".span.slide")) == 2 and plan(tab).is_empty()
-  tab.click("Erase the slide from 5 to 1")
+  tab.click("Erase the slide from 6 to 1")
   expect tab.texts(css(".ends")) == ["3 ↗ 8", "11 ↘ 4"]
 }
 
@@ -63,8 +63,8 @@ test "a loop is refused, and the pencil stays out for another try" {
   draw(tab, 3, 8)
   draw(tab, 8, 3)
   expect tab.is_visible("That would send a climber round and round forever.")
-  tab.click("Camp 4")
-  expect tab.texts(css(".ends")) == ["3 ↗ 8", "8 ↘ 4"]
+  tab.click("Camp 2")
+  expect tab.texts(css(".ends")) == ["3 ↗ 8", "8 ↘ 2"]
 }
 
 test "nothing can begin at either end of the trail" {
@@ -92,7 +92,7 @@ test "a link that's left half drawn is forgotten" {
 test "dragging between camps draws a link, unless it's let go somewhere else" {
   tab = open_tab("/")
   tab.drag("Camp 3", css(".advice"))
-  tab.hover("Camp 7")
+  tab.hover("Camp 8")
   expect tab.count(css(".span")) == 0
   tab.drag("Camp 2", "Camp 9")
   expect tab.texts(css(".ends")) == ["2 ↗ 9"] and plan(tab).is_empty()
@@ -104,10 +104,10 @@ test "a drag shows the link that it will draw, even if another start was picked"
   tab.click("Camp 3")
   tab.hover("Camp 5")
   tab.pointer_down()
-  tab.point_at("Camp 9", 30.0, 30.0)
-  expect tab.attribute(css(".span.preview"), "aria-label") == "rope from 5 to 9"
+  tab.point_at("Camp 10", 30.0, 30.0)
+  expect tab.attribute(css(".span.preview"), "aria-label") == "rope from 5 to 10"
   tab.pointer_up()
-  expect tab.texts(css(".ends")) == ["5 ↗ 9"]
+  expect tab.texts(css(".ends")) == ["5 ↗ 10"]
 }
 
 test "the advice says whether the map has a way up in time" {
@@ -125,14 +125,13 @@ test "the advice says whether the map has a way up in time" {
 
 test "the advice says that a map which beats the deadline must be wrong" {
   tab = open_tab("/")
-  draw(tab, 1, 14)
+  draw(tab, 1, 10)
   scout(tab, [4])
   tab.click("Ada, from camp 4")
   expect advice(tab)
-    == "Your map must be wrong, since it has a way up in 1 day and the best route takes 3."
+    == "Your map must be wrong, since it has a way up in 2 days and the best route takes 3."
   expect tab.is_visible("1 scout sent · 0 answers taken")
 
-  draw(tab, 1, 10)
   scout(tab, [1])
   tab.click("Bo, from camp 1")
   expect advice(tab)

@@ -1,6 +1,8 @@
 // Drawing a rope or a slide on the map, by picking its two camps or by dragging between them.
 import widgets/toasts
 
+import ./lines { Refusal }
+import ./mountain { longest_link, shortest_link }
 import ./play
 import ./trail { Camp, Link, base_camp }
 
@@ -24,10 +26,15 @@ pub live start = if @pressed is some(held) and @hovered != held.camp {
 }
 
 // The link that would be drawn to the camp under the pointer.
-pub live preview = if (@start, @hovered) is (some(from), some(to)) and from != to {
+pub live preview = if (@start, @hovered) is (some(from), some(to)) and can_end_at(to) {
   some(Link { from, to })
 } else {
   none
+}
+
+// Whether a line from the start to this camp would be accepted.
+pub fn can_end_at(camp: Camp) -> Bool {
+  @start is some(from) and refusal(Link { from, to: camp }) is none
 }
 
 pub fn toggle() {
@@ -59,19 +66,29 @@ pub fn press(pointer: Int, camp: Camp) {
 pub fn release(pointer: Int, camp: Camp?) {
   if @pressed?.pointer != pointer { return }
   from = @pressed.take()?.camp else return
-  if camp is some(to) and to != from and can_start_at(from) { draw(Link { from, to }) }
+  if camp is some(to) and to != from { draw(Link { from, to }) }
 }
 
 fn can_start_at(camp: Camp) -> Bool {
   is_allowed = base_camp < camp < play.summit
-  if not is_allowed { toasts.show("Nothing begins at base camp or the summit.") }
+  if not is_allowed { explain(:bad_start) }
   is_allowed
 }
 
+fn refusal(link: Link) -> Refusal? { lines.refusal(play.id.grade, play.game.map, link) }
+
 fn draw(link: Link) {
-  if play.make(:draw(link)) {
-    put_away()
-  } else {
-    toasts.show("That would send a climber round and round forever.")
-  }
+  if refusal(link) is some(reason) { return explain(reason) }
+
+  // Another tab may have just drawn the rest of a loop.
+  if play.make(:draw(link)) { put_away() } else { explain(:makes_loop) }
+}
+
+fn explain(reason: Refusal) {
+  toasts.show(match reason {
+    :bad_start => "Nothing begins at base camp or the summit."
+    :bad_end => "Nothing ends at base camp or the summit."
+    :wrong_length(length) => "A rope or slide is {shortest_link} to {longest_link} camps long, and that one would be {length}."
+    :makes_loop => "That would send a climber round and round forever."
+  })
 }

@@ -18,13 +18,13 @@ test "letting go of the mouse draws just the link that's shown" {
   tab = open_tab("/")
   first_clicks: List<Text> = each([], ["Draw a rope or slide"], ["Draw a rope or slide", "Camp 3"])
   for pressed in [3, 5] {
-    for released in [3, 5, 9] {
+    for released in [3, 5, 9, 10, 14] {
       for target in first_clicks { tab.click(target) }
       tab.hover("Camp {pressed}")
       tab.pointer_down()
       tab.point_at("Camp {released}", 30.0, 30.0)
       shown = spans(tab, "preview")
-      expect pressed == released or shown.size == 1
+      expect shown.size == Int([(3, 9), (3, 10), (5, 10)].has((pressed, released)))
       tab.pointer_up()
       expect spans(tab, "guess") == shown
       erase_and_put_away(tab)
@@ -58,7 +58,7 @@ test "pointers that stay on their own camps draw nothing, however their presses 
     each((:finger(1), :finger(2)), (:finger(1), :mouse), (:mouse, :finger(1)))
   for order in [[first, second], [second, first]] {
     put_down(tab, first, "Camp 2")
-    put_down(tab, second, "Camp 6")
+    put_down(tab, second, "Camp 7")
     expect spans(tab, "preview").is_empty()
     for pointer in order { lift(tab, pointer) }
     expect tab.count(css(".span")) == 0

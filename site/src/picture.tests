@@ -55,7 +55,7 @@ test "two fingers on the mountain at once don't redraw a link" {
   tab.resize(390, 800)
   tab.visit("/")
   for target in ["Draw a rope or slide", "Camp 6", "Camp 11"] { tab.tap(target) }
-  tab.finger_down("Camp 2", 15.0, 15.0, finger: 1)
+  tab.finger_down("Camp 1", 15.0, 15.0, finger: 1)
   tab.finger_down("Camp 6", 15.0, 15.0, finger: 2)
   tab.finger_up(finger: 1)
   tab.finger_up(finger: 2)

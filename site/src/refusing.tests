@@ -1,0 +1,134 @@
+// Page tests for the lines that the pencil refuses.
+import test_tabs { BrowserTab, css, open_blank_tab, open_tab }
+
+import ./steps { advice, answer, ask, climb, draw, scout }
+
+with test_tabs
+
+const bad_end = "Nothing ends at base camp or the summit."
+
+fn wrong_length(length: Int) -> Text {
+  "A rope or slide is 5 to 10 camps long, and that one would be {length}."
+}
+
+fn drawn(tab: BrowserTab) -> List<Text> { tab.texts(css(".ends")) }
+
+type Way = mouse | finger | keys
+
+fn pick(tab: BrowserTab, way: Way, camp: Int) {
+  match way {
+    :mouse => tab.click("Camp {camp}")
+    :finger => tab.tap("Camp {camp}")
+    :keys => tab.press_in("Camp {camp}", "enter")
+  }
+}
+
+test "a line that's too short is refused, and its start stays picked for another try" {
+  way = each(Way.mouse, :finger, :keys)
+  tab = open_blank_tab()
+  if way == :finger { tab.add_touch_screen() }
+  tab.visit("/")
+  tab.click("Draw a rope or slide")
+  pick(tab, way, 3)
+  pick(tab, way, 6)
+  expect tab.is_visible(wrong_length(3)) and tab.count(css(".span")) == 0
+  expect tab.is_visible("There's nothing drawn on it.") and tab.stored(:local, "logbook") is none
+  pick(tab, way, 8)
+  expect drawn(tab) == ["3 ↗ 8"]
+}
+
+test "5 and 10 camps are drawn, and 4 and 11 leave those lines as they were" {
+  tab = open_tab("/?grade=fell&number=1")
+  draw(tab, 3, 13)
+  draw(tab, 9, 4)
+  for (from, to, length) in [(3, 14, 11), (9, 5, 4)] {
+    draw(tab, from, to)
+    expect tab.is_visible(wrong_length(length)) and drawn(tab) == ["3 ↗ 13", "9 ↘ 4"]
+    tab.click("Stop drawing")
+  }
+
+  tab.reload()
+  expect drawn(tab) == ["3 ↗ 13", "9 ↘ 4"]
+}
+
+test "nothing can end at either end of the trail, whatever its length" {
+  tab = open_tab("/")
+  (from, to) = each((7, 14), (7, 0), (12, 14), (1, 14))
+  draw(tab, from, to)
+  expect tab.is_visible(bad_end) and drawn(tab).is_empty()
+}
+
+test "a giant's summit is refused too, and its real links are drawn" {
+  tab = open_tab("/?grade=giant&number=1")
+  draw(tab, 14, 19)
+  draw(tab, 22, 12)
+  draw(tab, 28, 35)
+  expect tab.is_visible(bad_end) and drawn(tab) == ["14 ↗ 19", "22 ↘ 12"]
+}
+
+test "a drag that's refused leaves the pencil put away" {
+  tab = open_tab("/")
+  (from, to, words): (Int, Int, Text) = each(
+    (5, 9, wrong_length(4)),
+    (5, 14, bad_end),
+    (0, 14, "Nothing begins at base camp or the summit."),
+  )
+  tab.drag("Camp {from}", "Camp {to}")
+  expect tab.is_visible(words) and drawn(tab).is_empty() and tab.is_visible("Draw a rope or slide")
+  tab.drag("Camp 5", "Camp 10")
+  expect drawn(tab) == ["5 ↗ 10"]
+}
+
+test "a drag that's refused leaves another start picked" {
+  tab = open_tab("/")
+  tab.click("Draw a rope or slide")
+  tab.click("Camp 3")
+  tab.drag("Camp 5", "Camp 9")
+  expect tab.is_visible(wrong_length(4))
+  tab.click("Camp 10")
+  expect drawn(tab) == ["3 ↗ 10"]
+}
+
+test "a refused line leaves the guide's answer, and what's saved" {
+  tab = open_tab("/")
+  scout(tab, [2])
+  said = ask(tab)
+  expect said.starts_with("Camp 2 leads to camp 9.")
+  saved = tab.stored(:local, "logbook")
+  draw(tab, 2, 4)
+  expect tab.is_visible(wrong_length(2))
+  for _ in 0..2 {
+    expect answer(tab) == said and tab.is_visible("1 scout sent · 1 answer taken")
+    expect tab.stored(:local, "logbook") == saved
+    tab.reload()
+  }
+}
+
+// Alp 1 has a rope from 5 to 14, where a slide goes down to 9.
+test "on an alp the guide's line to a chain's far end is drawn, but not one that no chain makes" {
+  tab = open_tab("/?grade=alp&number=1")
+  scout(tab, [1, 4])
+  scout(tab, [1])
+  expect ask(tab).starts_with("Camp 5 leads to camp 9.")
+  draw(tab, 5, 6)
+  tab.click("Camp 26")
+  expect tab.is_visible(wrong_length(1)) and tab.is_visible(wrong_length(21))
+  tab.click("Camp 9")
+  expect drawn(tab) == ["5 ↗ 9"] and tab.count(css(".comparison.fits")) == 2
+}
+
+test "lines that were saved before the pencil refused them stay, and can be erased and marked" {
+  tab = open_blank_tab()
+  moves = `[{"draw":{"from":1,"to":14}},{"draw":{"from":3,"to":4}}]`
+  entry = `{"id":{"grade":"hill","number":1},"moves":` + moves + "}"
+  tab.store(:local, "logbook", `{"entries":[` + entry + "]}")
+  tab.visit("/")
+  expect drawn(tab) == ["1 ↗ 14", "3 ↗ 4"]
+  expect advice(tab)
+    == "Your map must be wrong, since it has a way up in 1 day and the best route takes 3."
+  tab.click("Erase the rope from 1 to 14")
+  draw(tab, 2, 9)
+  draw(tab, 13, 6)
+  climb(tab, [2, 3, 4])
+  expect tab.texts(css(".mark")) == ["right", "wrong", "right"] and tab.count(css(".earned")) == 1
+}
