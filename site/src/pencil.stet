@@ -33,9 +33,12 @@ pub live preview = if (@start, @hovered) is (some(from), some(to)) and can_end_a
 }
 
 // Whether a line from the start to this camp would be accepted.
-pub fn can_end_at(camp: Camp) -> Bool {
+fn can_end_at(camp: Camp) -> Bool {
   @start is some(from) and refusal(Link { from, to: camp }) is none
 }
+
+// Every camp is lit until there's a start, and then just those where the line may end.
+pub fn lights(camp: Camp) -> Bool { @start is none or can_end_at(camp) }
 
 pub fn toggle() {
   @state = if @is_out { :put_away } else { :picking_start }

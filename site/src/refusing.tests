@@ -1,7 +1,7 @@
 // Page tests for the lines that the pencil refuses.
 import test_tabs { BrowserTab, css, open_blank_tab, open_tab }
 
-import ./steps { advice, answer, ask, climb, draw, scout }
+import ./steps { advice, answer, ask, camps, climb, draw, scout }
 
 with test_tabs
 
@@ -102,6 +102,57 @@ test "a refused line leaves the guide's answer, and what's saved" {
     expect tab.stored(:local, "logbook") == saved
     tab.reload()
   }
+}
+
+test "just the camps where the line may end are lit, until its start is picked again" {
+  tab = open_tab("/")
+  tab.click("Draw a rope or slide")
+  expect camps(tab, ".in-reach").size == 15
+  tab.click("Camp 7")
+  expect camps(tab, ".in-reach") == ["1", "2", "12", "13"] and camps(tab, ".anchor") == ["7"]
+  expect camps(tab, "[tabindex='0']").size == 15
+  pick(tab, each(Way.mouse, :keys), 7)
+  expect camps(tab, ".in-reach").size == 15 and camps(tab, ".anchor").is_empty()
+  tab.click("Camp 1")
+  expect camps(tab, ".in-reach") == ["6", "7", "8", "9", "10", "11"]
+}
+
+test "a camp that would make a loop isn't lit, even if another tab drew the rest of it" {
+  (tab, other) = (open_tab("/"), open_tab("/"))
+  is_own = each(true, false)
+  if is_own { draw(tab, 3, 8) }
+  tab.click("Draw a rope or slide")
+  tab.click("Camp 8")
+  if not is_own { draw(other, 3, 8) }
+  expect camps(tab, ".in-reach") == ["1", "2", "13"]
+  tab.click("Camp 3")
+  expect tab.is_visible("That would send a climber round and round forever.")
+  expect drawn(tab) == ["3 ↗ 8"] and camps(tab, ".anchor") == ["8"]
+}
+
+test "a drag lights the ends of its own line, and not those of the start that was picked" {
+  tab = open_tab("/")
+  tab.click("Draw a rope or slide")
+  tab.click("Camp 3")
+  tab.hover("Camp 7")
+  tab.pointer_down()
+  tab.point_at("Camp 9", 30.0, 30.0)
+  expect camps(tab, ".in-reach") == ["1", "2", "12", "13"]
+  tab.pointer_up()
+  expect camps(tab, ".in-reach") == ["8", "9", "10", "11", "12", "13"]
+}
+
+test "a line is drawn just when its end is lit, on a map with a chain" {
+  tab = open_tab("/?grade=alp&number=1")
+  draw(tab, 5, 14)
+  draw(tab, 14, 24)
+  to = each(0..=27)
+  tab.click("Draw a rope or slide")
+  tab.click("Camp 24")
+  is_lit = camps(tab, ".in-reach").has("{to}")
+  expect is_lit == (to is 4 | 6..=13 | 15..=22 | 26)
+  tab.click("Camp {to}")
+  expect drawn(tab).size == 2 + Int(is_lit)
 }
 
 // Alp 1 has a rope from 5 to 14, where a slide goes down to 9.
