@@ -3,6 +3,7 @@ import widgets/dialog
 import widgets/shortcuts
 
 import ./keys
+import ./lines
 import ./mountain { longest_link, shortest_link }
 import ./play
 import ./trail { longest_list, longest_march }
@@ -41,6 +42,11 @@ pub view HelpDialog(on.close) {
       </li>
       <li>
         "Draw a guess with the pencil button, or by dragging a mouse from one camp to another. Every postcard is compared with your map."
+      </li>
+      <li>
+        "The pencil refuses a line that touches base camp or the summit, isn't {shortest_link} to {longest_link} camps long, or would make a loop. "
+        "To allow for chains, a line may be {lines.shortest(:alp)} to {lines.longest(:alp)} camps long on an alp, and {lines.shortest(:giant)} to {lines.longest(:giant)} on a giant. "
+        "Once you've picked a start, the camps where it may end light up."
       </li>
       <li>
         "A camp gets a "

@@ -183,3 +183,14 @@ test "lines that were saved before the pencil refused them stay, and can be eras
   climb(tab, [2, 3, 4])
   expect tab.texts(css(".mark")) == ["right", "wrong", "right"] and tab.count(css(".earned")) == 1
 }
+
+test "the help says what the pencil refuses" {
+  tab = open_tab("/")
+  tab.click("How to play")
+  for words in [
+    "refuses a line that touches base camp or the summit, isn't 5 to 10 camps long, or would make a loop",
+    "2 to 20 camps long on an alp, and 2 to 30 on a giant",
+  ] {
+    expect tab.has_text(css("dialog"), words)
+  }
+}
