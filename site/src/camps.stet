@@ -9,6 +9,7 @@ pub view CampButton(camp: Camp) {
   live is_open = not play.game.is_over()
   live is_next = play.has_room and play.march_to(camp) is not none
   live is_in_reach = @is_open and if pencil.is_out { pencil.lights(camp) } else { @is_next }
+
   // The keys reach the unlit camps too, to let go of the start or to hear why a line is refused.
   live is_tab_stop = pencil.is_out or @is_in_reach
   live verdict = if @is_open { play.verdicts[camp] } else { Verdict.untried }

@@ -302,6 +302,17 @@ pub proof fn a_real_link_closes_no_loop(part: Trail, whole: Trail, from: Camp) {
   a_part_leads_the_same_way(part, whole, whole.next(from))
 }
 
+pub proof fn a_part_never_leads_back(part: Trail, whole: Trail, from: Camp, earlier: Camp) {
+  require part.is_part_of(whole) and from <= whole.summit() and earlier <= whole.summit()
+  require whole.sites[from].hops < whole.sites[earlier].hops
+  decreases part.sites[from].hops
+  claim not part.leads_to(from, earlier)
+
+  if not part.is_quiet(from) {
+    a_part_never_leads_back(part, whole, part.next(from), earlier)
+  }
+}
+
 // One day of a climb, which marches from `start` to `stop` and spends the night at `rest`.
 pub data Day { start: Camp, stop: Camp, rest: Camp }
 
