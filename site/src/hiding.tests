@@ -3,7 +3,7 @@ import test_tabs { BrowserTab, css, open_tab }
 
 import ./app
 import ./mountain { Grade, Mountain, MountainId, Number }
-import ./steps { ask, draw, scout, write }
+import ./steps { ask, camps, draw, scout, write }
 import ./trail { March }
 import ./words
 
@@ -100,6 +100,7 @@ test "nothing on the page gives the trail away" {
   on_both(twins, tab => tab.click("Draw a rope or slide"))
   on_both(twins, tab => tab.click("Camp {hidden.from}"))
   on_both(twins, tab => tab.hover("Camp {hidden.to}"))
+  expect_alike(twins, tab => camps(tab, ".in-reach"))
   on_both(twins, tab => tab.click("Stop drawing"))
   on_both(twins, tab => tab.click("How to play"))
   on_both(twins, tab => tab.click("Got it"))
