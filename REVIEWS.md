@@ -36,3 +36,41 @@ All but the first two were on the released site, in Chromium. The models were wr
 - **Doing things twice or at once:** double clicks, asking in two tabs, keys under each dialog, going back during the last climber's question, and a guide who loads slowly or not at all.
 - **Saving:** full and blocked storage, a logbook damaged twice, old saves with lines that are now refused, and a logbook of 3,995 games, where a move took 0.7 s.
 - **Odd addresses,** and a finger at seven screen sizes. No real phone or other browser was tried.
+
+## 2027-01-09, a second review, at 2b3c945
+
+The code is the same as in the review above, so I looked where that one didn't. I found two more small bugs. Its bug is still there, and its questions aren't repeated. I saw no wrong star, no panic and no lost game.
+
+### Bugs
+
+**1. While a finger holds a march out of its place, the S key sends a scout with the old order.** It needs a touch screen and a keyboard, and it spends a scout on a list that isn't shown.
+
+- **Input:** Hill 1, afresh, at 1180×820 with touch. Press the keys 2 and 3, or tap camps 2 and 5. With a finger, drag the 3 in front of the 2, so that the list shows 3, 2. Press S before lifting the finger.
+- **Right answer:** nobody is sent, as when the march is held by the mouse or the keys. The button that sends a scout is disabled at that moment. Failing that, Ada takes 3, 2 and writes from camp 5, since README.md says that "a scout takes the list that's shown".
+- **What it did:** Ada left with 2, 3 and wrote from camp 12, and 9 scouts were left. If the list was written with the +2 and +3 buttons, nobody is sent.
+
+**2. When the cloud lifts on Giant 82, one of its ropes can't be seen.** The stars and the marks aren't affected.
+
+- **Input:** Giant 82, afresh, at 1280×1000. Send the last climber with [1], and look at the mountain.
+- **Right answer:** three ropes and three slides can be seen, among them the rope from 5 to 14. The ending is where a player learns what they missed, and the picture is the only place that shows the real links.
+- **What it did:** it showed two ropes and three slides. The rope from 5 to 14 lies under the slides from 12 to 5 and from 14 to 9, all but a sliver and a corner of its arrowhead. Camp 5 has a rope's color, but nothing seems to leave it, so the chain 12, 5, 14, 9 looks like two separate slides.
+- **Elsewhere:** Giant 282 hides its rope from 8 to 16 in the same way. Going by the curves that are drawn, 15 giants and Alp 173 have a link that's at least three quarters covered. No hill or fell has.
+
+### For the owner to decide
+
+1. **"Your map must be wrong" isn't said while a postcard is chosen,** and one is chosen after every scout. On Hill 1, scout with [1, 1, 1], and draw 3 to 10. That map has a way up in 2 days against a deadline of 3, but the advice is "Ada wrote from camp 10, just as your map says." The warning comes once the card is put away. The guide's ticket had a case that put the card away first, so this looks deliberate, but README.md promises the warning with no such exception.
+2. **A slow device misses the guide's 3 seconds,** as README.md warns. On Giant 1, with 25 random lists of 12 marches, she took 0.8 s on one core. Sharing that core with five busy loops, she took 3.9 s. Both times she couldn't tell.
+3. **Sorting the logbook by grade ignores the numbers in that column.** The hills came out as nos. 56, 33, 2 and 10, which is newest first. No column sorts by number.
+
+### What I tried
+
+All of it was on the released site, in Chromium. The model was written apart from the program.
+
+- **All 3,996 mountains, as the browser deals them.** The trails, deadlines and pars read from the page give the four digests that mountain.tests pins. None took over 40 ms to open.
+- **240 random games,** with true, partial and wrong maps. Each card's comparison, the ticks and "?"s, the advice, the stars and the marks matched the model. So did the days and the final camp in 720 replays.
+- **144 questions to the guide** with patterned lists: all alike, each the start of another, or one march apart. The slowest took 0.6 s. She also answers on a second try, after her files have failed to load.
+- **Reordering marches** by mouse, finger and keys, with shortcuts pressed partway through.
+- **Presses that could land on something else:** double clicks and taps on Erase, "Another hill" and "Send the last climber", and a held Enter. None erased a second line, took an answer or sent the climber.
+- **Shortcuts** after the focused button has gone, with Caps Lock, and from the number pad.
+- **A page restored by Back** after play in another copy of it, and a tab left open from the version before the guide. Neither overwrote newer games.
+- **The rest of the page:** sorting the logbook, dark mode, forced colors, whether the camps shift as the advice changes at twelve window sizes, and sharing and asking over plain HTTP. No real phone or other browser was tried.
