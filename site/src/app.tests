@@ -1,6 +1,6 @@
-import test_tabs { BrowserTab, becomes_true, css, open_tab, role, wait }
+import test_tabs { becomes_true, css, open_tab, role }
 
-import ./steps { advice, camps, plan, scout, write }
+import ./steps { advice, camps, plan, plan_on_screen, scout, write }
 
 with test_tabs
 
@@ -69,16 +69,6 @@ test "no scout leaves with the old order, while the keys are moving a march" {
   tab.press("space")
   tab.press("s")
   expect tab.texts(css(".marches b")) == ["3", "2"]
-}
-
-// A march that's being moved is drawn in its new place, and keeps its old one in the document.
-fn plan_on_screen(tab: BrowserTab) -> List<Text> {
-  wait(500ms)
-  (marches, boxes) = (plan(tab), tab.bounding_boxes(css(".march")))
-  List
-    .filled_by(marches.size, index => index)
-    .sorted_by(index => boxes[index].x.to_int_clamped(0, 1280))
-    .map(index => marches[index])
 }
 
 test "whoever is sent has the list that's on screen, however a move is left" {

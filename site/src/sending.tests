@@ -2,6 +2,7 @@
 import test_tabs { BrowserTab, css, open_blank_tab, wait }
 
 import ./app
+import ./steps { plan_on_screen, write }
 
 with test_tabs
 
@@ -13,31 +14,104 @@ fn open_tablet() -> BrowserTab {
   tab
 }
 
-// A finger lifts a march by resting on it.
-fn lift_the_3(tab: BrowserTab) {
-  tab.finger_down("Move march of 3", 15.0, 15.0)
+// Each of these leaves the focus somewhere else.
+type Writing = by_keys | by_camps | by_buttons
+
+fn write_2_and_3(tab: BrowserTab, writing: Writing) {
+  match writing {
+    :by_keys => for key in ["2", "3"] { tab.press(key) }
+    :by_camps => for camp in ["Camp 2", "Camp 5"] { tab.tap(camp) }
+    :by_buttons => write(tab, [2, 3])
+  }
+}
+
+type Hand = finger | mouse | keys
+
+// A finger lifts a march by resting on it, and a mouse by moving a little.
+fn lift_the_3(tab: BrowserTab, hand: Hand) {
+  handle = "Move march of 3"
+  match hand {
+    :finger => tab.finger_down(handle, 15.0, 15.0)
+    :mouse => {
+      tab.point_at(handle, 15.0, 10.0)
+      tab.pointer_down()
+      tab.point_at(handle, 15.0, 20.0)
+    }
+    :keys => tab.press_in(handle, "space")
+  }
+
   wait(600ms)
 }
 
-fn slide_to_the_front(tab: BrowserTab) {
-  tab.finger_move(css(".sortable"), 4.0, 15.0)
-  wait(500ms)
+fn move_to_the_front(tab: BrowserTab, hand: Hand) {
+  match hand {
+    :finger => tab.finger_move(css(".sortable"), 4.0, 15.0)
+    :mouse => tab.point_at(css(".sortable"), 4.0, 15.0)
+    :keys => tab.press("left")
+  }
+
+  expect plan_on_screen(tab) == ["3", "2"]
 }
+
+fn let_go(tab: BrowserTab, hand: Hand) {
+  match hand {
+    :finger => tab.finger_up()
+    :mouse => tab.pointer_up()
+    :keys => tab.press("space")
+  }
+}
+
+fn is_anyone_sent(tab: BrowserTab) -> Bool { tab.stored(:local, "logbook") is not none }
 
 test "the S key sends nobody while a finger holds a march out of its place" {
   tab = open_tablet()
-  if each(true, false) {
-    for key in ["2", "3"] { tab.press(key) }
-  } else {
-    for camp in ["Camp 2", "Camp 5"] { tab.tap(camp) }
-  }
-
-  lift_the_3(tab)
-  slide_to_the_front(tab)
+  write_2_and_3(tab, each(Writing.by_keys, :by_camps))
+  lift_the_3(tab, :finger)
+  move_to_the_front(tab, :finger)
   expect tab.is_disabled("Send Ada to scout")
   tab.press("s")
   expect tab.count(css(".postcard")) == 0 and tab.texts(css(".facts dd")) == ["3 days", "10"]
   tab.finger_up()
   tab.press("s")
   expect tab.texts(css(".marches b")) == ["3", "2"] and tab.is_visible("Ada, from camp 5")
+}
+
+test "a scout waits for a march to be dropped, however it's held and however the list was written" {
+  set_time_limit(120s)
+  tab = open_tablet()
+  write_2_and_3(tab, each(Writing.by_keys, :by_camps, :by_buttons))
+  hand = each(Hand.finger, :mouse, :keys)
+  lift_the_3(tab, hand)
+  move_to_the_front(tab, hand)
+  expect tab.is_disabled("Send Ada to scout") and tab.is_disabled("Send the last climber")
+  tab.press("s")
+  expect not is_anyone_sent(tab)
+
+  let_go(tab, hand)
+  shown = plan_on_screen(tab)
+  tab.press("s")
+  expect shown == ["3", "2"] and tab.texts(css(".marches b")) == shown
+}
+
+// A finger that's already on a march can go on moving it under the question.
+test "the last climber goes only with the list that was asked about, and is still shown" {
+  set_time_limit(120s)
+  tab = open_tablet()
+  write_2_and_3(tab, :by_keys)
+  lift_the_3(tab, :finger)
+  tab.click("Send the last climber")
+  (is_moved, is_dropped) = (each(true, false), each(true, false))
+  if is_moved {
+    (list, question) = (tab.bounding_box(css(".sortable")), tab.bounding_box(css("dialog")))
+    tab.finger_move(css("dialog"), list.x + 4.0 - question.x, list.y + 15.0 - question.y)
+    expect plan_on_screen(tab) == ["3", "2"]
+  }
+
+  if is_dropped { let_go(tab, :finger) }
+  tab.click("Go for the summit")
+  expect is_anyone_sent(tab) == not is_moved
+  if not is_moved {
+    tab.click("Skip to the end")
+    expect tab.texts(css(".replays small"))[0] == "2 · 3"
+  }
 }

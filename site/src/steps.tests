@@ -1,6 +1,6 @@
 // Steps that the page tests share. Unless a test says otherwise it's on Hill 1, which has a rope
 // from 2 to 9 and a slide from 13 to 6, a deadline of 3 days, 10 scouts and a par of 7.
-import test_tabs { BrowserTab, becomes_true, css }
+import test_tabs { BrowserTab, becomes_true, css, wait }
 
 pub fn write(tab: BrowserTab, marches: [Int]) {
   for march in marches { tab.click("March {march}") }
@@ -12,6 +12,16 @@ pub fn scout(tab: BrowserTab, marches: [Int]) {
 }
 
 pub fn plan(tab: BrowserTab) -> List<Text> { tab.texts(css(".march")) }
+
+// A march that's being moved is drawn in its new place, and keeps its old one in the document.
+pub fn plan_on_screen(tab: BrowserTab) -> List<Text> {
+  wait(500ms)
+  (marches, boxes) = (plan(tab), tab.bounding_boxes(css(".march")))
+  List
+    .filled_by(marches.size, index => index)
+    .sorted_by(index => boxes[index].x.to_int_clamped(0, 1280))
+    .map(index => marches[index])
+}
 
 // The numbers of the camps that match a selector.
 pub fn camps(tab: BrowserTab, selector: Str) -> List<Text> {
