@@ -7,23 +7,12 @@ import ./trail { longest_march }
 import ./words
 
 pub view Planner() {
-  live board = sortable.board(
-    [play.steps],
-    step => step.id,
-    step => "march of {step.march}",
-    flow: :across,
-    on.move: play.move_step(value),
-  )
-
-  // Until a march is dropped, the order on screen isn't the plan's. So nobody can be sent, by a
-  // button or a shortcut.
-  live is_moving = @board.planned is some(move) and move.from != move.to
-
+  // A key that's pressed here while a march is out of its place isn't a shortcut.
   <section
     id="planner"
     class="planner"
     aria-label="The list of marches"
-    on.keydown={if @is_moving { event.stop_propagation() }}
+    on.keydown={if play.is_moving { event.stop_propagation() }}
   >
     <header>
       <h2>"Daily marches"</h2>
@@ -53,17 +42,17 @@ pub view Planner() {
       if play.steps.is_empty() {
         <p>"Press a number, or a camp on the mountain, for each day's march."</p>
       } else {
-        <sortable.Column board={@board} index={0} label="Marches">
+        <sortable.Column board={play.board} index={0} label="Marches">
           view row(step) { <b class="march">"{step.march}"</b> }
         </sortable.Column>
       }
     </div>
     <p class="forecast">{forecast()}</p>
     <div class="send">
-      <ScoutButton is_held_back={@is_moving}/>
+      <ScoutButton/>
       <button
         class="last-climber"
-        disabled={@is_moving or not play.game.can_climb(play.plan)}
+        disabled={play.is_moving or not play.game.can_climb(play.plan)}
         on.click={play.send_last_climber()}
       >
         <Icon name={icons.flag}/>"Send the last climber"
@@ -79,10 +68,10 @@ fn forecast() -> Text {
   "{ending} That's past the deadline, so only a scout can go."
 }
 
-view ScoutButton(is_held_back: Bool) {
+view ScoutButton() {
   <button
     class="primary"
-    disabled={is_held_back or not play.game.can_scout(play.plan)}
+    disabled={play.is_moving or not play.game.can_scout(play.plan)}
     on.click={play.send_scout()}
   >
     if play.game.scouts_left() == 0 {

@@ -44,6 +44,17 @@ pub live plan = @steps.map(step => step.march)
 pub live plan_end = @game.map.finish(@plan)
 pub live has_room = @steps.size < longest_list
 
+pub live board = sortable.board(
+  [@steps],
+  step => step.id,
+  step => "march of {step.march}",
+  flow: :across,
+  on.move: move_step(value),
+)
+
+// Until a march is dropped, the order on screen isn't the plan's, so nobody can be sent.
+pub live is_moving = @board.planned is some(move) and move.from != move.to
+
 pub live shown_postcard = if @shown is :postcard(index) { @game.postcards.get(index) } else { none }
 
 pub live ending = if @is_climbing { none } else { @game.ending() }
@@ -128,7 +139,7 @@ pub fn choose_camp(camp: Camp) {
   )
 }
 
-pub fn move_step(move: sortable.Move<Int>) {
+fn move_step(move: sortable.Move<Int>) {
   move.apply(edit @steps, step => step.id)
   @chosen = :plan
 }
@@ -150,7 +161,7 @@ pub fn reuse(marches: [March]) {
 }
 
 pub fn send_scout() {
-  if not make(:scout(@plan)) { return }
+  if @is_moving or not make(:scout(@plan)) { return }
   @steps = []
   @chosen = :postcard(@game.postcards.size - 1)
 }
@@ -166,7 +177,14 @@ pub action send_last_climber() {
     accept: "Go for the summit",
     decline: "Not yet",
   )
-  if not is_sure or @id != asked_on or not make(:climb(marches)) { return }
+  if not is_sure or @id != asked_on { return }
+
+  // A finger that was already on a march can move it while the question is open.
+  if @is_moving or @plan != marches {
+    return toasts.show("Your list changed, so nobody was sent.")
+  }
+
+  if not make(:climb(marches)) { return }
   @steps = []
   @chosen = :last_climb
   @is_climbing = true

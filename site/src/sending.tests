@@ -110,8 +110,25 @@ test "the last climber goes only with the list that was asked about, and is stil
   if is_dropped { let_go(tab, :finger) }
   tab.click("Go for the summit")
   expect is_anyone_sent(tab) == not is_moved
+  expect tab.is_visible("Your list changed, so nobody was sent.") == is_moved
   if not is_moved {
     tab.click("Skip to the end")
     expect tab.texts(css(".replays small"))[0] == "2 · 3"
   }
+}
+
+test "a march that's held when the player leaves the mountain holds nobody back on the next" {
+  set_time_limit(120s)
+  tab = open_tablet()
+  tab.click("Fell")
+  write_2_and_3(tab, :by_keys)
+  hand = each(Hand.finger, :mouse, :keys)
+  lift_the_3(tab, hand)
+  move_to_the_front(tab, hand)
+  tab.back()
+  if hand != :keys { let_go(tab, hand) }
+  write_2_and_3(tab, :by_keys)
+  tab.drag("Move march of 3", "Move march of 2")
+  tab.press("s")
+  expect tab.is_visible("Ada, from camp 5")
 }
