@@ -1,0 +1,67 @@
+// Tests that a player can tell where every real rope and slide goes, once the cloud has lifted.
+import test_tabs { BrowserTab, css, open_tab }
+
+import ./app
+import ./layout { Curve, Point, point }
+import ./steps { climb }
+
+// The middle of a link's stripe, at 101 points.
+fn stripe(curve: Curve) -> List<Point> { List.filled_by(101, step => curve.at(F64(step) / 100.0)) }
+
+// How much of this link's length, between its camps' discs, is under another link. With their
+// edges, links are up to 14 wide. It doesn't matter which is drawn on top.
+fn hidden_share(curves: [Curve], index: Size) -> F64 {
+  own = stripe(curves[index])
+  others = curves.filter(curve => curve != curves[index]).flat_map(curve => stripe(curve))
+  var whole = 0.0, hidden = 0.0
+  for step in 1..own.size {
+    at = own[step]
+    if [own[0], own[100]].any(camp => camp.minus(at).length() < 20.0) { continue }
+    length = at.minus(own[step - 1]).length()
+    whole += length
+    if others.any(other => other.minus(at).length() < 8.0) { hidden += length }
+  }
+
+  hidden / whole
+}
+
+fn drawn_curve(tab: BrowserTab, name: Str) -> Curve {
+  path = tab.attribute(css(".span.real[aria-label='{name}'] .body"), "d") else panic("no path")
+  numbers = path.split(' ').list().filter_map(word => word.to_float())
+  points = numbers.chunks(2).map(pair => point(pair[0], pair[1]))
+  Curve { start: points[0], first_pull: points[1], second_pull: points[2], end: points[3] }
+}
+
+data Crowded { address: Text, ropes: List<(Int, Int)>, slides: List<(Int, Int)> }
+
+const crowded: List<Crowded> = [
+  Crowded {
+    address: "/?grade=giant&number=82",
+    ropes: [(5, 14), (11, 17), (20, 25)],
+    slides: [(12, 5), (14, 9), (26, 16)],
+  },
+  Crowded {
+    address: "/?grade=giant&number=282",
+    ropes: [(2, 9), (8, 16), (15, 24)],
+    slides: [(13, 8), (16, 10), (32, 22)],
+  },
+  Crowded {
+    address: "/?grade=alp&number=173",
+    ropes: [(4, 13), (9, 17)],
+    slides: [(11, 6), (13, 7), (14, 5)],
+  },
+]
+
+fn Crowded.names(self) -> List<Text> {
+  @ropes.map(((from, to)) => "rope from {from} to {to}")
+    + @slides.map(((from, to)) => "slide from {from} to {to}")
+}
+
+test "the picture shows every real link where they're crowded" with test_tabs {
+  mountain = crowded[each(0..crowded.size)]
+  tab = open_tab(mountain.address)
+  climb(tab, [1])
+  curves = mountain.names().map(name => drawn_curve(tab, name))
+  expect tab.count(css(".span")) == curves.size
+  for index in 0..curves.size { expect hidden_share(curves, index) < 0.5 }
+}
