@@ -3,6 +3,7 @@ import test_tabs { BrowserTab, css, open_tab }
 
 import ./app
 import ./layout { Curve, Point, point }
+import ./mountain { Grade, Mountain, MountainId, last_number }
 import ./steps { climb }
 
 // The middle of a link's stripe, at 101 points.
@@ -64,4 +65,16 @@ test "the picture shows every real link where they're crowded" with test_tabs {
   curves = mountain.names().map(name => drawn_curve(tab, name))
   expect tab.count(css(".span")) == curves.size
   for index in 0..curves.size { expect hidden_share(curves, index) < 0.5 }
+}
+
+test "on no mountain is a real link mostly hidden by others" {
+  set_time_limit(5m)
+  grade = each(Grade.hill, :fell, :alp, :giant)
+  for number in 1..=last_number {
+    links = Mountain.deal(MountainId { grade, number }).trail.links()
+    curves = links.map(link => layout.link_curve(grade, link))
+    hidden =
+      List.filled_by(links.size, index => index).filter(index => hidden_share(curves, index) >= 0.5)
+    expect (number, hidden.map(index => links[index])) == (number, [])
+  }
 }
