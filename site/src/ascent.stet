@@ -16,7 +16,12 @@ fn Leg.seconds(self) -> F64 {
 }
 
 // Each day has a leg for every stretch of its march, a pause, and a leg for every link after that.
-pub fn legs(grade: Grade, trail: Trail, marches: [March]) -> List<Leg> {
+pub fn legs(
+  grade: Grade,
+  trail: Trail,
+  marches: [March],
+  curve_of: fn(Link) -> Curve,
+) -> List<Leg> {
   var legs = List<Leg>()
   for index, today in trail.days(marches) {
     if today.start == trail.summit() { break }
@@ -33,7 +38,7 @@ pub fn legs(grade: Grade, trail: Trail, marches: [March]) -> List<Leg> {
     })
 
     for link in trail.chain(today.stop) {
-      legs.push(Leg { day, motion: :carried(link), curve: layout.link_curve(grade, link) })
+      legs.push(Leg { day, motion: :carried(link), curve: curve_of(link) })
     }
   }
 

@@ -1,6 +1,7 @@
 // The little climber, who marks the end of the plan and acts out the real climbs.
 import ./ascent { Leg }
 import ./layout
+import ./links
 import ./play
 import ./trail { March, Trail }
 
@@ -13,7 +14,7 @@ pub view Planning() {
 }
 
 pub view Climbing(trail: Trail, marches: List<March>) {
-  live legs = ascent.legs(play.id.grade, trail, marches)
+  live legs = ascent.legs(play.id.grade, trail, marches, links.curve_of)
   var seconds = 0.0
   live progress = ascent.progress(@legs, @seconds)
   live is_done = @seconds >= ascent.duration(@legs)

@@ -102,11 +102,69 @@ fn all_bends() -> List<Bend> {
 
 // A link bends just enough to miss the other camps, so that it doesn't seem to stop at one.
 pub fn link_curve(grade: Grade, link: Link) -> Curve {
-  camps = List.filled_by(grade.summit() + 1, camp => camp_point(grade, camp))
-  (start, end) = (camps[link.from], camps[link.to])
-  others = camps.filter(at => at != start and at != end)
-  curves = bends.map(bend => bent(start, end, bend))
-  curves.min_by(curve => -clearance(curve, others)) else panic("there's always a bend")
+  camps = other_camps(grade, link)
+  ways(grade, link).min_by(way => -clearance(way, camps)) else panic("there's always a bend")
+}
+
+const camp_radius = 20.0
+const link_width = 14.0
+const tolerable_crowding = 0.4
+
+// Comparing two links takes shorter steps along them than missing the camps does.
+const fine_steps = 48
+
+// Curves for links that are shown together, so that none hides another. Each one that's crowded
+// takes another way, which may crowd one that has had its turn, so they all get a second.
+pub fn link_curves(grade: Grade, links: [Link]) -> Map<Link, Curve> {
+  var curves = Map.of(links, link => (link, link_curve(grade, link)))
+  for link in links + links {
+    others = links.filter(other => other != link).flat_map(other => curves[other].points())
+    if crowding(curves[link], others) <= tolerable_crowding { continue }
+    if roomiest_way(grade, link, others) is some(way) { curves[link] = way }
+  }
+
+  curves
+}
+
+// It has to miss the camps. Beyond that, a unit more of clearance is worth 2% more crowding.
+fn roomiest_way(grade: Grade, link: Link, others: [Point]) -> Curve? {
+  camps = other_camps(grade, link)
+  ways(grade, link)
+    .map(way => (way, clearance(way, camps, steps: fine_steps)))
+    .filter(((_, room)) => room > camp_radius)
+    .min_by(((way, room)) => crowding(way, others) - 0.02 * room)
+    .map(((way, _)) => way)
+}
+
+// How much of a link's length between its camps touches the other links' points, from 0 to 1.
+fn crowding(curve: Curve, others: [Point]) -> F64 {
+  points = curve.points()
+  var whole = 0.0, crowded = 0.0
+  for step in 1..points.size {
+    at = points[step]
+    if [curve.start, curve.end].any(camp => camp.minus(at).length() < camp_radius) { continue }
+    length = at.minus(points[step - 1]).length()
+    whole += length
+    if others.any(other => other.minus(at).length() < link_width) { crowded += length }
+  }
+
+  crowded / whole
+}
+
+fn Curve.points(self) -> List<Point> {
+  List.filled_by(fine_steps + 1, step => @at(F64(step) / F64(fine_steps)))
+}
+
+fn other_camps(grade: Grade, link: Link) -> List<Point> {
+  List
+    .filled_by(grade.summit() + 1, camp => camp)
+    .filter(camp => camp != link.from and camp != link.to)
+    .map(camp => camp_point(grade, camp))
+}
+
+fn ways(grade: Grade, link: Link) -> List<Curve> {
+  (start, end) = (camp_point(grade, link.from), camp_point(grade, link.to))
+  bends.map(bend => bent(start, end, bend))
 }
 
 fn bent(start: Point, end: Point, bend: Bend) -> Curve {
@@ -120,10 +178,10 @@ fn bent(start: Point, end: Point, bend: Bend) -> Curve {
   }
 }
 
-fn clearance(curve: Curve, camps: [Point]) -> F64 {
+fn clearance(curve: Curve, camps: [Point], steps: Int = 24) -> F64 {
   var nearest = ample_clearance
-  for step in 1..24 {
-    at = curve.at(F64(step) / 24.0)
+  for step in 1..steps {
+    at = curve.at(F64(step) / F64(steps))
     for camp in camps { nearest = min(nearest, camp.minus(at).length()) }
   }
 

@@ -5,8 +5,15 @@ import ./trail { Link }
 
 pub type Look = guess | preview | real | mistaken
 
+// Links that make room for each other would give each other away, so they wait for the ending.
+live real_curves = layout.link_curves(play.id.grade, play.ending?.trail.links() else [])
+
+pub fn curve_of(link: Link) -> Curve {
+  @real_curves.get(link) else layout.link_curve(play.id.grade, link)
+}
+
 pub view LinkDrawing(link: Link, look: Look) {
-  live curve = layout.link_curve(play.id.grade, link)
+  live curve = curve_of(link)
 
   <g
     class="span {look.name}"

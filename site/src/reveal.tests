@@ -1,10 +1,11 @@
 // Tests that a player can tell where every real rope and slide goes, once the cloud has lifted.
-import test_tabs { BrowserTab, css, open_tab }
+import test_tabs { BrowserTab, becomes_true, css, open_tab, wait }
 
 import ./app
 import ./layout { Curve, Point, point }
 import ./mountain { Grade, Mountain, MountainId, last_number }
-import ./steps { climb }
+import ./steps { climb, draw, set_off }
+import ./trail { Link }
 
 // The middle of a link's stripe, at 101 points.
 fn stripe(curve: Curve) -> List<Point> { List.filled_by(101, step => curve.at(F64(step) / 100.0)) }
@@ -26,10 +27,14 @@ fn hidden_share(curves: [Curve], index: Size) -> F64 {
   hidden / whole
 }
 
-fn drawn_curve(tab: BrowserTab, name: Str) -> Curve {
-  path = tab.attribute(css(".span.real[aria-label='{name}'] .body"), "d") else panic("no path")
+fn points_in(path: Str) -> List<Point> {
   numbers = path.split(' ').list().filter_map(word => word.to_float())
-  points = numbers.chunks(2).map(pair => point(pair[0], pair[1]))
+  numbers.chunks(2).map(pair => point(pair[0], pair[1]))
+}
+
+fn drawn_curve(tab: BrowserTab, name: Str, look: Str = "real") -> Curve {
+  path = tab.attribute(css(".span.{look}[aria-label='{name}'] .body"), "d") else panic("no path")
+  points = points_in(path)
   Curve { start: points[0], first_pull: points[1], second_pull: points[2], end: points[3] }
 }
 
@@ -67,14 +72,58 @@ test "the picture shows every real link where they're crowded" with test_tabs {
   for index in 0..curves.size { expect hidden_share(curves, index) < 0.5 }
 }
 
-test "on no mountain is a real link mostly hidden by others" {
+// On Giant 82, this chain is crowded by a slide from 12 to 5 that these marches don't meet.
+const chain: List<Text> = ["rope from 5 to 14", "slide from 14 to 9"]
+
+test "a link that's met in the cloud doesn't bend for one that's still hidden" with test_tabs {
+  tab = open_tab("/?grade=giant&number=82")
+  draw(tab, 5, 14)
+  draw(tab, 14, 9)
+  guesses = chain.map(name => drawn_curve(tab, name, look: "guess"))
+  set_off(tab, [4, 1, 1])
+  expect becomes_true(6s, () => tab.is_visible("Whoooa!"))
+  expect chain.map(name => drawn_curve(tab, name)) == guesses
+  tab.click("Skip to the end")
+  expect chain.map(name => drawn_curve(tab, name)) != guesses
+}
+
+test "the climber rides a link where it's drawn, in the cloud and afterward" with test_tabs {
+  tab = open_tab("/?grade=giant&number=82")
+  set_off(tab, [4, 1])
+  if each(true, false) {
+    tab.click("Skip to the end")
+    tab.click("Your climb")
+  }
+
+  for index, cry in ["A rope!", "Whoooa!"] {
+    expect becomes_true(4s, () => tab.is_visible(cry))
+    points = stripe(drawn_curve(tab, chain[index]))
+    for _ in 0..3 {
+      wait(200ms)
+      place = tab.attribute(css(".climber"), "transform") else panic("the climber has no place")
+      climber = points_in(place.replace("translate(", "").replace(")", ""))[0]
+      expect points.any(at => at.minus(climber).length() < 4.0)
+    }
+  }
+}
+
+// A camp's number reaches about 15 from its middle.
+fn joins_just_its_camps(grade: Grade, link: Link, curve: Curve) -> Bool {
+  camps = List.filled_by(grade.summit() + 1, camp => layout.camp_point(grade, camp))
+  points = stripe(curve)
+  reached = camps.filter(camp => points.any(at => at.minus(camp).length() < 16.0))
+  curve.start == camps[link.from] and curve.end == camps[link.to] and reached.size == 2
+}
+
+test "on no mountain is a real link mostly hidden by others, or drawn through a camp" {
   set_time_limit(5m)
   grade = each(Grade.hill, :fell, :alp, :giant)
   for number in 1..=last_number {
     links = Mountain.deal(MountainId { grade, number }).trail.links()
-    curves = links.map(link => layout.link_curve(grade, link))
+    curves = layout.link_curves(grade, links).values()
     hidden =
       List.filled_by(links.size, index => index).filter(index => hidden_share(curves, index) >= 0.5)
     expect (number, hidden.map(index => links[index])) == (number, [])
+    for index, link in links { expect joins_just_its_camps(grade, link, curves[index]) }
   }
 }
