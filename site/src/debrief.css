@@ -29,6 +29,11 @@ li.earned { color: inherit }
 .onward a { flex: 1; height: 2.75rem }
 .onward a:not(.primary) { border: 1.5px solid var(--route); background: var(--paper); color: var(--route) }
 
+.real-links h3 { margin: 0.4rem 0 0.5rem; font: 700 1.25rem var(--font-heading) }
+.real-links ul { grid-template-columns: repeat(auto-fill, minmax(10.5rem, 1fr)) }
+.real-links li { padding-inline-start: 0.5rem; border-inline-start: 4px solid var(--rope); color: inherit }
+.real-links li.down { border-color: var(--slide) }
+
 @media (prefers-reduced-motion: no-preference) {
   .earned .star { animation: pop 0.6s 0.3s backwards cubic-bezier(0.3, 1.8, 0.5, 1) }
   .earned:nth-child(2) .star { animation-delay: 0.6s }

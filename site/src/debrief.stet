@@ -3,9 +3,10 @@ import icons { Icon }
 
 import ./address
 import ./game { Ending }
+import ./links
 import ./mountain { Grade }
 import ./play { Shown }
-import ./trail { March }
+import ./trail { Link, March }
 import ./words
 
 pub view Debrief(ending: Ending) {
@@ -26,6 +27,19 @@ pub view Debrief(ending: Ending) {
       <Replay shown={:best_route} label="A best route" marches={ending.best}/>
     </div>
     <Onward/>
+    <RealLinks real={ending.trail.links()}/>
+  </section>
+}
+
+// A crowded picture is hard to read, so each link is named too. The ropes come first.
+view RealLinks(real: [Link]) {
+  <section class="real-links" aria-labelledby="real-links">
+    <h3 id="real-links">"What the cloud hid"</h3>
+    <ul>
+      for link in real.sorted_by(link => not link.is_rope()) key link.from {
+        <li class.down={not link.is_rope()}>"A {links.describe(link)}"</li>
+      }
+    </ul>
   </section>
 }
 

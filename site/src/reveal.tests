@@ -72,6 +72,31 @@ test "the picture shows every real link where they're crowded" with test_tabs {
   for index in 0..curves.size { expect hidden_share(curves, index) < 0.5 }
 }
 
+fn named(tab: BrowserTab) -> List<Text> { tab.texts(css(".real-links li")) }
+
+test "the ending names every real link, and still does after a reload" with test_tabs {
+  mountain = crowded[each(0..crowded.size)]
+  tab = open_tab(mountain.address)
+  climb(tab, [1])
+  for _ in 0..2 {
+    expect named(tab) == mountain.names().map(name => "A {name}")
+    tab.reload()
+  }
+}
+
+test "the real links are named only once the climb is over, and apart from the map" with test_tabs {
+  tab = open_tab("/")
+  draw(tab, 3, 10)
+  set_off(tab, [2, 1, 4])
+  expect not tab.screen().contains("from 2 to 9")
+  expect becomes_true(2s, () => tab.is_visible("A rope!")) and named(tab).is_empty()
+  expect not tab.screen().contains("from 13 to 6")
+  expect becomes_true(9s, () => tab.is_visible("Summit!"))
+  expect named(tab) == ["A rope from 2 to 9", "A slide from 13 to 6"]
+  expect tab.texts(css(".ends")) == ["3 ↗ 10"] and tab.texts(css(".mark")) == ["wrong"]
+  expect tab.count(css(".earned")) == 1
+}
+
 // On Giant 82, this chain is crowded by a slide from 12 to 5 that these marches don't meet.
 const chain: List<Text> = ["rope from 5 to 14", "slide from 14 to 9"]
 
