@@ -147,3 +147,27 @@ test "a map that beats the deadline is called wrong before any scout, and after 
   draw(tab, 1, 9)
   expect not advice(tab).starts_with("Your map must be wrong")
 }
+
+const two_day_warning =
+  "Your map must be wrong, since it has a way up in 2 days and the best route takes 3."
+
+test "a postcard that fits doesn't praise a map which beats the deadline" {
+  tab = open_tab("/")
+  scout(tab, [1, 1, 1])
+  draw(tab, 3, 10)
+  expect advice(tab) == two_day_warning and tab.is_visible("1 scout sent · 0 answers taken")
+  tab.click("Erase the rope from 3 to 10")
+  draw(tab, 2, 9)
+  expect advice(tab) == "Ada wrote from camp 10, just as your map says."
+}
+
+test "a postcard that doesn't fit says so itself, and one that fits gives the warning" {
+  tab = open_tab("/")
+  scout(tab, [4])
+  draw(tab, 1, 10)
+  scout(tab, [1])
+  expect advice(tab)
+    == "Bo wrote from camp 1, but your map says camp 10. It's wrong about one of the camps where those marches end."
+  tab.click("Ada, from camp 4")
+  expect advice(tab) == "{two_day_warning} Test the camps marked ?."
+}
