@@ -171,3 +171,26 @@ test "a postcard that doesn't fit says so itself, and one that fits gives the wa
   tab.click("Ada, from camp 4")
   expect advice(tab) == "{two_day_warning} Test the camps marked ?."
 }
+
+// On Hill 1, a way up in 2 days needs a rope from one of camps 1 to 4, to camp 10 or higher.
+test "whatever is chosen, the advice calls a map that beats the deadline wrong, and no other" {
+  set_time_limit(120s)
+  tab = open_tab("/")
+  (from, to) = each((1, 10), (3, 10), (4, 13), (2, 9), (4, 9), (5, 13))
+  for marches in [[1, 1, 1], [1, 2, 1], [4, 4, 4]] { scout(tab, marches) }
+  draw(tab, from, to)
+
+  // The last of these puts the card away.
+  for nth in [3, 2, 1, 1] {
+    tab.click(css(".postcard:nth-child({nth}) .greeting"))
+    is_misfit = tab.count(css(".postcard.selected .comparison:not(.fits)")) == 1
+    expect advice(tab).contains("It's wrong about one of the camps") == is_misfit
+    expect advice(tab).starts_with(two_day_warning) == (from <= 4 and to >= 10 and not is_misfit)
+
+    tab.click("Draw a rope or slide")
+    expect advice(tab) == "Pick the camp where you think it begins."
+    tab.click("Camp 7")
+    expect advice(tab).starts_with("Now pick where it ends")
+    tab.click("Stop drawing")
+  }
+}
