@@ -85,7 +85,7 @@ fn advice() -> Text {
 fn about_postcard(scout: Str, postcard: Postcard) -> Text {
   place = words.place(postcard.camp, play.summit)
   if evidence.fits(play.game.map, postcard) {
-    return "{scout} wrote from {place}, just as your map says."
+    return about_shortcut() else "{scout} wrote from {place}, just as your map says."
   }
 
   expected = words.place(play.game.map.finish(postcard.marches), play.summit)
@@ -93,16 +93,15 @@ fn about_postcard(scout: Str, postcard: Postcard) -> Text {
 }
 
 fn about_the_game() -> Text {
-  way_up = route.best_route(play.game.map)
-  if way_up is some(best) and best.size < play.game.deadline() {
-    about_shortcut(best.size)
+  if about_shortcut() is some(warning) {
+    warning
   } else if play.game.postcards.is_empty() {
     "Ropes and slides act only where a march ends. Send a scout to stop in a few camps, and see where the postcard comes from."
   } else if play.game.scouts_left() == 0 {
     "There are no scouts left. Finish your map, and send the last climber."
   } else if play.verdicts.has(:suspect) {
     "Your map doesn't explain every postcard. Test the camps marked ?, or draw what you think is there."
-  } else if way_up?.size == play.game.deadline() {
+  } else if route.best_route(play.game.map)?.size == play.game.deadline() {
     "Your map explains every postcard, and has a way up in time. Scout some more, or send the last climber."
   } else {
     "Your map explains every postcard so far, but has no way up in time. Keep looking."
@@ -110,7 +109,10 @@ fn about_the_game() -> Text {
 }
 
 // No route on the trail beats the deadline, so a map on which one does can't be true.
-fn about_shortcut(days: Int) -> Text {
+fn about_shortcut() -> Text? {
+  days = try route.best_route(play.game.map)?.size
+  if days >= play.game.deadline() { return none }
+
   warning = "Your map must be wrong, since it has a way up in {days.with_noun("day", "days")} and the best route takes {play.game.deadline()}."
   can_test = play.game.scouts_left() > 0 and play.verdicts.has(:suspect)
   if can_test { "{warning} Test the camps marked ?." } else { warning }
