@@ -37,3 +37,41 @@ test "on a phone, only the latest refusal is shown, clear of the camps, until a 
   tab.tap("Camp 2")
   expect tab.texts(css(".ends")) == ["9 ↘ 2"] and tab.count(css(notices)) == 0
 }
+
+// A giant has the most camps, and the ones nearest to the picture's edges. The keys take out the
+// pencil, so that the page hasn't been scrolled to its button.
+test "every refusal is in sight and out of the way, in a window of any shape" {
+  set_time_limit(3m)
+  (width, height) = each(
+    (320, 480),
+    (320, 568),
+    (568, 320),
+    (600, 500),
+    (768, 1024),
+    (844, 390),
+    (900, 400),
+    (1280, 800),
+  )
+  tab = open_window("/?grade=giant&number=1", width, height)
+  tab.set_frame_rate(4)
+  tab.drag("Camp 24", "Camp 31")
+  picture_height = tab.bounding_box(css(".picture")).height
+
+  refusals: List<(List<Text>, List<Int>, Text)> = [
+    ([], [30], "A march goes 1 to 4 camps up, and your list has got to base camp."),
+    (List.filled(12, "1"), [13], "A list has room for only 12 marches."),
+    (["d"], [35], "Nothing begins at base camp or the summit."),
+    ([], [31, 35], "Nothing ends at base camp or the summit."),
+    ([], [32], "A rope or slide is 5 to 10 camps long, and that one would be 1."),
+    ([], [24], "That would send a climber round and round forever."),
+  ]
+  for (keys, camps, words) in refusals {
+    for key in keys { tab.press(key) }
+    for camp in camps { tab.tap("Camp {camp}") }
+    expect_just_one_notice_out_of_the_way(tab, words)
+    notice = tab.bounding_box(css(notices))
+    expect 0.0 <= notice.x and notice.x + notice.width <= F64(width)
+    expect 0.0 <= notice.y and notice.y + notice.height <= F64(height) + 0.5
+    expect tab.bounding_box(css(".picture")).height == picture_height
+  }
+}
