@@ -75,7 +75,7 @@ h2 { font: 700 1.25rem var(--font-heading) }
   .page { height: auto; min-height: 100dvh }
   .game { display: block }
   .desk { padding: 0.75rem; overflow: clip }
-  .stage { display: block }
+  .stage { display: block; overflow: clip }
   .stage > svg.picture { height: auto; max-height: 75dvh }
   .signpost { position: static; display: grid; grid-template-columns: 1fr auto; gap: 0 0.5rem; align-items: center; padding: 0.5rem 0.75rem 0 }
   .signpost hgroup { display: contents }

@@ -13,6 +13,7 @@ import ./help { Briefing }
 import ./keys
 import ./masthead { Masthead }
 import ./notes { AdviceStrip, MapNotes }
+import ./notice { Notice }
 import ./pencil
 import ./picture { Picture }
 import ./planner { Planner }
@@ -48,7 +49,7 @@ view Page() {
   <div class="page light grade-{play.id.grade.name}" on.keydown={keys.press(event)}>
     <Masthead/>
     <main class="game" key={play.id}>
-      <section class="stage" id="stage"><Signpost/><Picture/><AdviceStrip/></section>
+      <section class="stage" id="stage"><Signpost/><Picture/><Notice/><AdviceStrip/></section>
       <div class="desk">
         if play.ending is some(ending) {
           <Debrief ending={ending}/>

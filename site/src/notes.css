@@ -45,7 +45,8 @@ li button:hover { background: #0003 }
   .advice { font-size: 0.85rem }
 }
 
+/* Here a refusal takes two lines, which need room above the advice and the button. */
 @media (max-width: 36rem) {
-  .strip { gap: 0.6rem; padding-inline: 0.75rem }
+  .strip { gap: 0.6rem; padding: 1.75rem 0.75rem 0.4rem }
   .strip button { width: 7.6rem; height: auto; padding-block: 0.4rem; white-space: normal }
 }

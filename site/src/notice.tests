@@ -1,7 +1,7 @@
 // Page tests for where a refusal is shown, and for how long.
-import test_tabs { BrowserTab, css, open_blank_tab }
+import test_tabs { BrowserTab, css, open_blank_tab, open_tab, wait }
 
-import ./app
+import ./steps { advice, draw }
 
 with test_tabs
 
@@ -67,11 +67,29 @@ test "every refusal is in sight and out of the way, in a window of any shape" {
   ]
   for (keys, camps, words) in refusals {
     for key in keys { tab.press(key) }
-    for camp in camps { tab.tap("Camp {camp}") }
+    for camp in camps {
+      // In the smallest picture, a tap at once on the next camp would count as a double press.
+      wait(600ms)
+      tab.tap("Camp {camp}")
+    }
+
     expect_just_one_notice_out_of_the_way(tab, words)
     notice = tab.bounding_box(css(notices))
     expect 0.0 <= notice.x and notice.x + notice.width <= F64(width)
     expect 0.0 <= notice.y and notice.y + notice.height <= F64(height) + 0.5
     expect tab.bounding_box(css(".picture")).height == picture_height
   }
+}
+
+test "a screen reader is told of a refusal, which leaves the advice and goes by itself" {
+  tab = open_tab("/")
+  told = css("[role='status']:has(.refusal)")
+  draw(tab, 7, 8)
+  wait(4s)
+  tab.click("Camp 9")
+  wait(4s)
+  expect tab.texts(told) == ["A rope or slide is 5 to 10 camps long, and that one would be 2."]
+  expect advice(tab).starts_with("Now pick where it ends")
+  wait(2s)
+  expect tab.count(told) == 0
 }

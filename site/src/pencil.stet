@@ -1,8 +1,7 @@
 // Drawing a rope or a slide on the map, by picking its two camps or by dragging between them.
-import widgets/toasts
-
 import ./lines { Refusal }
 import ./mountain { longest_link, shortest_link }
+import ./notice
 import ./play
 import ./trail { Camp, Link, base_camp }
 
@@ -48,6 +47,7 @@ pub fn put_away() {
   @state = :put_away
   @pressed = none
   @hovered = none
+  notice.clear()
 }
 
 pub fn pick(camp: Camp) {
@@ -88,7 +88,7 @@ fn draw(link: Link) {
 }
 
 fn explain(reason: Refusal) {
-  toasts.show(match reason {
+  notice.refuse(match reason {
     :bad_start => "Nothing begins at base camp or the summit."
     :bad_end => "Nothing ends at base camp or the summit."
     :wrong_length(length) => "A rope or slide is {shortest_link} to {longest_link} camps long, and that one would be {length}."

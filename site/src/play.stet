@@ -11,6 +11,7 @@ import ./evidence
 import ./game { Game, Move, Question }
 import ./logbook { Logbook }
 import ./mountain { Mountain, MountainId }
+import ./notice
 import ./trail { Camp, Link, March, longest_list, longest_march }
 import ./words
 
@@ -121,7 +122,7 @@ pub action ask_guide() {
 pub fn add_march(march: March) {
   if @game.is_over() { return }
   if not @has_room {
-    return toasts.show("A list has room for only {longest_list} marches.")
+    return notice.refuse("A list has room for only {longest_list} marches.")
   }
 
   @steps_written += 1
@@ -134,7 +135,7 @@ pub fn march_to(camp: Camp) -> March? { March.of(camp - @plan_end) }
 
 pub fn choose_camp(camp: Camp) {
   if march_to(camp) is some(march) { return add_march(march) }
-  toasts.show(
+  notice.refuse(
     "A march goes 1 to {longest_march} camps up, and your list has got to {words.place(@plan_end, @summit)}."
   )
 }

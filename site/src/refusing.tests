@@ -162,8 +162,9 @@ test "on an alp the guide's line to a chain's far end is drawn, but not one that
   scout(tab, [1])
   expect ask(tab).starts_with("Camp 5 leads to camp 9.")
   draw(tab, 5, 6)
+  expect tab.is_visible(wrong_length(1))
   tab.click("Camp 26")
-  expect tab.is_visible(wrong_length(1)) and tab.is_visible(wrong_length(21))
+  expect tab.is_visible(wrong_length(21))
   tab.click("Camp 9")
   expect drawn(tab) == ["5 ↗ 9"] and tab.count(css(".comparison.fits")) == 2
 }
