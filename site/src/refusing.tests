@@ -1,7 +1,7 @@
 // Page tests for the lines that the pencil refuses.
 import test_tabs { BrowserTab, css, open_blank_tab, open_tab }
 
-import ./steps { advice, answer, ask, camps, climb, draw, scout }
+import ./steps { advice, answer, ask, camps, climb, draw, plan, scout }
 
 with test_tabs
 
@@ -140,6 +140,19 @@ test "a drag lights the ends of its own line, and not those of the start that wa
   expect camps(tab, ".in-reach") == ["1", "2", "12", "13"]
   tab.pointer_up()
   expect camps(tab, ".in-reach") == ["8", "9", "10", "11", "12", "13"]
+}
+
+test "a drag lights the ends of its line with the pencil put away, and then the planner's camps" {
+  tab = open_tab("/")
+  tab.hover("Camp 7")
+  tab.pointer_down()
+  tab.point_at("Camp 4", 30.0, 30.0)
+  expect camps(tab, ".in-reach") == ["1", "2", "12", "13"]
+  tab.pointer_up()
+  expect tab.is_visible(wrong_length(3)) and tab.is_visible("Draw a rope or slide")
+  expect camps(tab, ".in-reach") == ["1", "2", "3", "4"]
+  tab.click("Camp 2")
+  expect plan(tab) == ["2"]
 }
 
 test "a line is drawn just when its end is lit, on a map with a chain" {
