@@ -1,6 +1,8 @@
 // Page tests that try each way of pressing on the camps, and see what's saved on the map.
 import test_tabs { BrowserTab, css, open_tab }
 
+import ./steps { camps }
+
 with test_tabs
 
 fn spans(tab: BrowserTab, look: Str) -> List<Text?> {
@@ -27,6 +29,27 @@ test "letting go of the mouse draws just the link that's shown" {
       expect shown.size == Int([(3, 9), (3, 10), (5, 10)].has((pressed, released)))
       tab.pointer_up()
       expect spans(tab, "guess") == shown
+      erase_and_put_away(tab)
+    }
+  }
+}
+
+test "letting go of a drag draws a line just when that camp is lit, whatever the pencil was doing" {
+  set_time_limit(120s)
+  tab = open_tab("/")
+  first_clicks: List<Text> = each([], ["Draw a rope or slide"], ["Draw a rope or slide", "Camp 3"])
+  for pressed in [0, 7] {
+    for released in [1, 4, 8, 12, 14] {
+      for target in first_clicks { tab.click(target) }
+      tab.hover("Camp {pressed}")
+      tab.pointer_down()
+      tab.point_at("Camp {released}", 30.0, 30.0)
+
+      // They're lit in the pencil's color, and not the planner's.
+      lit = camps(tab, ".in-reach")
+      expect camps(tab, ".in-reach.drawing") == lit and camps(tab, ".anchor") == ["{pressed}"]
+      tab.pointer_up()
+      expect tab.count(css(".ends")) == Int(lit.has("{released}"))
       erase_and_put_away(tab)
     }
   }
