@@ -24,6 +24,9 @@ pub live start = if @pressed is some(held) and @hovered != held.camp {
   @picked
 }
 
+// A drag draws even with the pencil put away.
+pub live is_drawing = @is_out or (@start is not none and not play.game.is_over())
+
 // The link that would be drawn to the camp under the pointer.
 pub live preview = if (@start, @hovered) is (some(from), some(to)) and can_end_at(to) {
   some(Link { from, to })
