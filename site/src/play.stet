@@ -181,9 +181,7 @@ pub action send_last_climber() {
   if not is_sure or @id != asked_on { return }
 
   // A finger that was already on a march can move it while the question is open.
-  if @is_moving or @plan != marches {
-    return toasts.show("Your list changed, so nobody was sent.")
-  }
+  if @is_moving or @plan != marches { return toasts.show("Your list changed, so nobody was sent.") }
 
   if not make(:climb(marches)) { return }
   @steps = []
