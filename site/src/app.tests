@@ -1,4 +1,4 @@
-import test_tabs { becomes_true, css, open_tab, role }
+import test_tabs { becomes_true, css, open_tab }
 
 import ./steps { advice, camps, plan, plan_on_screen, scout, write }
 

@@ -1,8 +1,8 @@
 // Page tests for asking the old guide.
 import random
-import test_tabs { BrowserTab, css, open_blank_tab, open_tab, wait }
+import test_tabs { BrowserTab, css, open_tab, wait }
 
-import ./steps { answer, ask, climb, draw, plan, scout, write }
+import ./steps { answer, ask, climb, draw, open_saved_game, plan, scout, write }
 
 with test_tabs
 
@@ -174,18 +174,10 @@ test "an answer isn't charged to the next mountain" {
   expect tab.address() == "/?grade=hill&number=2" and tab.stored(:local, "logbook") is none
 }
 
-fn giant_after(moves: [Text]) -> BrowserTab {
-  tab = open_blank_tab()
-  entry = `{"id":{"grade":"giant","number":1},"moves":[` + moves.join(",") + "]}"
-  tab.store(:local, "logbook", `{"entries":[` + entry + "]}")
-  tab.visit("/")
-  tab
-}
-
 test "when long lists are too much for her, she says so for free" {
   set_time_limit(120s)
   var rng = random.new(1)
-  tab = giant_after(List.filled_by(14, _ => {
+  tab = open_saved_game("giant", List.filled_by(14, _ => {
     `{"scout":[` + List.filled_by(12, _ => "{rng.between(1, 4)}").join(",") + "]}"
   }))
 
@@ -198,12 +190,12 @@ test "when long lists are too much for her, she says so for free" {
 }
 
 test "a saved answer that names no camp on the mountain doesn't break the page" {
-  tab = giant_after([`{"ask":{"draw":{"from":99,"to":3}}}`])
+  tab = open_saved_game("giant", [`{"ask":{"draw":{"from":99,"to":3}}}`])
   expect pointed_at(tab) == [3] and tally(tab) == "0 scouts sent · 1 answer taken"
 }
 
 test "on a phone, her words and her pointers are on screen together" {
-  tab = giant_after([`{"scout":[4,4,4]}`, `{"scout":[4,4,4,2]}`])
+  tab = open_saved_game("giant", [`{"scout":[4,4,4]}`, `{"scout":[4,4,4,2]}`])
   tab.resize(320, 640)
   _ = ask(tab)
   (picture, words) = (tab.bounding_box(css(".picture")), tab.bounding_box(css(".answer")))

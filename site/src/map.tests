@@ -1,8 +1,8 @@
 // Page tests for drawing on the map, and for what the postcards say about it.
-import test_tabs { css, open_tab, role }
+import test_tabs { css, open_tab }
 
 import ./app
-import ./steps { advice, camps, draw, plan, scout, write }
+import ./steps { advice, camps, draw, drawn, plan, scout, write }
 
 with test_tabs
 
@@ -42,12 +42,12 @@ test "drawn links are listed, counted, shown on the mountain and erased" {
   draw(tab, 11, 4)
   draw(tab, 3, 8)
   draw(tab, 6, 1)
-  expect tab.texts(css(".ends")) == ["3 ↗ 8", "6 ↘ 1", "11 ↘ 4"]
+  expect drawn(tab) == ["3 ↗ 8", "6 ↘ 1", "11 ↘ 4"]
   expect tab.is_visible("Ropes 1 of 1 · Slides 2 of 1")
   expect tab.attribute(css(".span.rope"), "aria-label") == "rope from 3 to 8"
   expect tab.count(css(".span.slide")) == 2 and plan(tab).is_empty()
   tab.click("Erase the slide from 6 to 1")
-  expect tab.texts(css(".ends")) == ["3 ↗ 8", "11 ↘ 4"]
+  expect drawn(tab) == ["3 ↗ 8", "11 ↘ 4"]
 }
 
 test "a plan follows the player's map, and not the hidden trail" {
@@ -64,7 +64,7 @@ test "a loop is refused, and the pencil stays out for another try" {
   draw(tab, 8, 3)
   expect tab.is_visible("That would send a climber round and round forever.")
   tab.click("Camp 2")
-  expect tab.texts(css(".ends")) == ["3 ↗ 8", "8 ↘ 2"]
+  expect drawn(tab) == ["3 ↗ 8", "8 ↘ 2"]
 }
 
 test "nothing can begin at either end of the trail" {
@@ -95,7 +95,7 @@ test "dragging between camps draws a link, unless it's let go somewhere else" {
   tab.hover("Camp 8")
   expect tab.count(css(".span")) == 0
   tab.drag("Camp 2", "Camp 9")
-  expect tab.texts(css(".ends")) == ["2 ↗ 9"] and plan(tab).is_empty()
+  expect drawn(tab) == ["2 ↗ 9"] and plan(tab).is_empty()
 }
 
 test "a drag shows the link that it will draw, even if another start was picked" {
@@ -107,7 +107,7 @@ test "a drag shows the link that it will draw, even if another start was picked"
   tab.point_at("Camp 10", 30.0, 30.0)
   expect tab.attribute(css(".span.preview"), "aria-label") == "rope from 5 to 10"
   tab.pointer_up()
-  expect tab.texts(css(".ends")) == ["5 ↗ 10"]
+  expect drawn(tab) == ["5 ↗ 10"]
 }
 
 test "the advice says whether the map has a way up in time" {

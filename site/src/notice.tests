@@ -1,20 +1,12 @@
 // Page tests for where a refusal is shown, and for how long.
-import test_tabs { BrowserTab, css, open_blank_tab, open_tab, wait }
+import test_tabs { BrowserTab, css, open_tab, wait }
 
-import ./steps { advice, draw }
+import ./steps { advice, draw, drawn, open_touch_screen }
 
 with test_tabs
 
 // Whatever tells the player why a press did nothing.
 const notices = ".toast, .refusal"
-
-fn open_window(address: Str, width: Int, height: Int) -> BrowserTab {
-  tab = open_blank_tab()
-  tab.add_touch_screen()
-  tab.resize(width, height)
-  tab.visit(address)
-  tab
-}
 
 fn expect_just_one_notice_out_of_the_way(tab: BrowserTab, words: Str) {
   expect tab.count(css(notices)) == 1 and tab.is_visible(words)
@@ -25,7 +17,7 @@ fn expect_just_one_notice_out_of_the_way(tab: BrowserTab, words: Str) {
 test "on a phone, only the latest refusal is shown, clear of the camps, until a line is drawn" {
   set_time_limit(120s)
   (width, height) = each((320, 568), (360, 640), (844, 390))
-  tab = open_window("/?grade=fell&number=1", width, height)
+  tab = open_touch_screen("/?grade=fell&number=1", width, height)
   for target in ["Draw a rope or slide", "Camp 9", "Camp 10", "Camp 11", "Camp 12"] {
     tab.tap(target)
   }
@@ -35,7 +27,7 @@ test "on a phone, only the latest refusal is shown, clear of the camps, until a 
     "A rope or slide is 5 to 10 camps long, and that one would be 3.",
   )
   tab.tap("Camp 2")
-  expect tab.texts(css(".ends")) == ["9 ↘ 2"] and tab.count(css(notices)) == 0
+  expect drawn(tab) == ["9 ↘ 2"] and tab.count(css(notices)) == 0
 }
 
 // A giant has the most camps, and the ones nearest to the picture's edges. The keys take out the
@@ -52,7 +44,7 @@ test "every refusal is in sight and out of the way, in a window of any shape" {
     (900, 400),
     (1280, 800),
   )
-  tab = open_window("/?grade=giant&number=1", width, height)
+  tab = open_touch_screen("/?grade=giant&number=1", width, height)
   tab.set_frame_rate(4)
   tab.drag("Camp 24", "Camp 31")
   picture_height = tab.bounding_box(css(".picture")).height

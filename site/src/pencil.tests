@@ -1,7 +1,7 @@
 // Page tests that try each way of pressing on the camps, and see what's saved on the map.
 import test_tabs { BrowserTab, css, open_tab }
 
-import ./steps { camps }
+import ./steps { Hand, camps, drawn, let_go, take_hold }
 
 with test_tabs
 
@@ -11,7 +11,7 @@ fn spans(tab: BrowserTab, look: Str) -> List<Text?> {
 }
 
 fn erase_and_put_away(tab: BrowserTab) {
-  if tab.count(css(".ends")) > 0 { tab.click(css(".notes li button")) }
+  if not drawn(tab).is_empty() { tab.click(css(".notes li button")) }
   tab.press("escape")
 }
 
@@ -49,41 +49,22 @@ test "letting go of a drag draws a line just when that camp is lit, whatever the
       lit = camps(tab, ".in-reach")
       expect camps(tab, ".in-reach.drawing") == lit and camps(tab, ".anchor") == ["{pressed}"]
       tab.pointer_up()
-      expect tab.count(css(".ends")) == Int(lit.has("{released}"))
+      expect drawn(tab).size == Int(lit.has("{released}"))
       erase_and_put_away(tab)
     }
-  }
-}
-
-type Pointer = mouse | finger(Int)
-
-fn put_down(tab: BrowserTab, pointer: Pointer, camp: Str) {
-  match pointer {
-    :mouse => {
-      tab.hover(camp)
-      tab.pointer_down()
-    }
-    :finger(finger) => tab.finger_down(camp, 30.0, 30.0, finger: finger)
-  }
-}
-
-fn lift(tab: BrowserTab, pointer: Pointer) {
-  match pointer {
-    :mouse => tab.pointer_up()
-    :finger(finger) => tab.finger_up(finger: finger)
   }
 }
 
 test "pointers that stay on their own camps draw nothing, however their presses overlap" {
   set_time_limit(120s)
   tab = open_tab("/")
-  (first, second): (Pointer, Pointer) =
-    each((:finger(1), :finger(2)), (:finger(1), :mouse), (:mouse, :finger(1)))
+  (first, second): (Hand, Hand) =
+    each((:finger, :second_finger), (:finger, :mouse), (:mouse, :finger))
   for order in [[first, second], [second, first]] {
-    put_down(tab, first, "Camp 2")
-    put_down(tab, second, "Camp 7")
+    take_hold(tab, first, "Camp 2", 30.0)
+    take_hold(tab, second, "Camp 7", 30.0)
     expect spans(tab, "preview").is_empty()
-    for pointer in order { lift(tab, pointer) }
+    for hand in order { let_go(tab, hand) }
     expect tab.count(css(".span")) == 0
   }
 }

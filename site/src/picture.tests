@@ -1,7 +1,7 @@
 // Page tests that read the drawing back, and compare it with where the camps are.
-import test_tabs { BrowserTab, css, open_blank_tab, open_tab, wait }
+import test_tabs { BrowserTab, css, open_tab, wait }
 
-import ./steps { draw, plan, scout, write }
+import ./steps { draw, drawn, open_touch_screen, plan, scout, write }
 
 with test_tabs
 
@@ -38,28 +38,22 @@ test "nothing in the picture gives the trail away" {
 }
 
 test "a finger can plan and draw" {
-  tab = open_blank_tab()
-  tab.add_touch_screen()
-  tab.resize(390, 800)
-  tab.visit("/")
+  tab = open_touch_screen("/", 390, 800)
   for target in ["Camp 2", "Camp 6", "Draw a rope or slide", "Camp 6", "Camp 11"] {
     tab.tap(target)
   }
 
-  expect plan(tab) == ["2", "4"] and tab.texts(css(".ends")) == ["6 ↗ 11"]
+  expect plan(tab) == ["2", "4"] and drawn(tab) == ["6 ↗ 11"]
 }
 
 test "two fingers on the mountain at once don't redraw a link" {
-  tab = open_blank_tab()
-  tab.add_touch_screen()
-  tab.resize(390, 800)
-  tab.visit("/")
+  tab = open_touch_screen("/", 390, 800)
   for target in ["Draw a rope or slide", "Camp 6", "Camp 11"] { tab.tap(target) }
   tab.finger_down("Camp 1", 15.0, 15.0, finger: 1)
   tab.finger_down("Camp 6", 15.0, 15.0, finger: 2)
   tab.finger_up(finger: 1)
   tab.finger_up(finger: 2)
-  expect tab.texts(css(".ends")) == ["6 ↗ 11"]
+  expect drawn(tab) == ["6 ↗ 11"]
 }
 
 test "the climber stands where the plan has got to" {

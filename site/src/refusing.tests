@@ -1,7 +1,10 @@
 // Page tests for the lines that the pencil refuses.
-import test_tabs { BrowserTab, css, open_blank_tab, open_tab }
+import test_tabs { css, open_tab }
 
-import ./steps { advice, answer, ask, camps, climb, draw, plan, scout }
+import ./steps {
+  Hand, advice, answer, ask, camps, climb, draw, drawn, open_saved_game, open_touch_screen, plan,
+  press_with, scout,
+}
 
 with test_tabs
 
@@ -11,29 +14,15 @@ fn wrong_length(length: Int) -> Text {
   "A rope or slide is 5 to 10 camps long, and that one would be {length}."
 }
 
-fn drawn(tab: BrowserTab) -> List<Text> { tab.texts(css(".ends")) }
-
-type Way = mouse | finger | keys
-
-fn pick(tab: BrowserTab, way: Way, camp: Int) {
-  match way {
-    :mouse => tab.click("Camp {camp}")
-    :finger => tab.tap("Camp {camp}")
-    :keys => tab.press_in("Camp {camp}", "enter")
-  }
-}
-
 test "a line that's too short is refused, and its start stays picked for another try" {
-  way = each(Way.mouse, :finger, :keys)
-  tab = open_blank_tab()
-  if way == :finger { tab.add_touch_screen() }
-  tab.visit("/")
+  hand = each(Hand.mouse, :finger, :keys)
+  tab = if hand == :finger { open_touch_screen("/", 1280, 800) } else { open_tab("/") }
   tab.click("Draw a rope or slide")
-  pick(tab, way, 3)
-  pick(tab, way, 6)
+  press_with(tab, hand, "Camp 3")
+  press_with(tab, hand, "Camp 6")
   expect tab.is_visible(wrong_length(3)) and tab.count(css(".span")) == 0
   expect tab.is_visible("There's nothing drawn on it.") and tab.stored(:local, "logbook") is none
-  pick(tab, way, 8)
+  press_with(tab, hand, "Camp 8")
   expect drawn(tab) == ["3 ↗ 8"]
 }
 
@@ -111,7 +100,7 @@ test "just the camps where the line may end are lit, until its start is picked a
   tab.click("Camp 7")
   expect camps(tab, ".in-reach") == ["1", "2", "12", "13"] and camps(tab, ".anchor") == ["7"]
   expect camps(tab, "[tabindex='0']").size == 15
-  pick(tab, each(Way.mouse, :keys), 7)
+  press_with(tab, each(Hand.mouse, :keys), "Camp 7")
   expect camps(tab, ".in-reach").size == 15 and camps(tab, ".anchor").is_empty()
   tab.click("Camp 1")
   expect camps(tab, ".in-reach") == ["6", "7", "8", "9", "10", "11"]
@@ -183,11 +172,7 @@ test "on an alp the guide's line to a chain's far end is drawn, but not one that
 }
 
 test "lines that were saved before the pencil refused them stay, and can be erased and marked" {
-  tab = open_blank_tab()
-  moves = `[{"draw":{"from":1,"to":14}},{"draw":{"from":3,"to":4}}]`
-  entry = `{"id":{"grade":"hill","number":1},"moves":` + moves + "}"
-  tab.store(:local, "logbook", `{"entries":[` + entry + "]}")
-  tab.visit("/")
+  tab = open_saved_game("hill", [`{"draw":{"from":1,"to":14}}`, `{"draw":{"from":3,"to":4}}`])
   expect drawn(tab) == ["1 ↗ 14", "3 ↗ 4"]
   expect advice(tab)
     == "Your map must be wrong, since it has a way up in 1 day and the best route takes 3."

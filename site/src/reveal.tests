@@ -4,7 +4,7 @@ import test_tabs { BrowserTab, becomes_true, css, open_tab, wait }
 import ./app
 import ./layout { Curve, Point, point }
 import ./mountain { Grade, Mountain, MountainId, last_number }
-import ./steps { climb, draw, set_off }
+import ./steps { climb, draw, drawn, set_off }
 import ./trail { Link }
 
 // The middle of a link's stripe, at 101 points.
@@ -93,7 +93,7 @@ test "the real links are named only once the climb is over, and apart from the m
   expect not tab.screen().contains("from 13 to 6")
   expect becomes_true(9s, () => tab.is_visible("Summit!"))
   expect named(tab) == ["A rope from 2 to 9", "A slide from 13 to 6"]
-  expect tab.texts(css(".ends")) == ["3 ↗ 10"] and tab.texts(css(".mark")) == ["wrong"]
+  expect drawn(tab) == ["3 ↗ 10"] and tab.texts(css(".mark")) == ["wrong"]
   expect tab.count(css(".earned")) == 1
 }
 

@@ -1,11 +1,11 @@
 // Page tests for addresses, and for games that outlast the page.
 import json
-import test_tabs { css, open_blank_tab, open_tab, wait }
+import test_tabs { css, open_blank_tab, open_tab }
 
 import ./app
 import ./logbook { Logbook }
 import ./mountain { Grade, Mountain, MountainId }
-import ./steps { camps, climb, draw, plan, scout, set_off, write }
+import ./steps { camps, climb, draw, drawn, open_saved_game, plan, scout, set_off, write }
 
 with test_tabs
 
@@ -31,9 +31,9 @@ test "a game is still there after a reload, or a visit to another mountain" {
   draw(tab, 2, 9)
   tab.reload()
   tab.click("Fell")
-  expect tab.count(css(".postcard, .ends")) == 0
+  expect tab.count(css(".postcard")) == 0 and drawn(tab).is_empty()
   tab.back()
-  expect tab.is_visible("Ada, from camp 9") and tab.texts(css(".ends")) == ["2 ↗ 9"]
+  expect tab.is_visible("Ada, from camp 9") and drawn(tab) == ["2 ↗ 9"]
 }
 
 test "a plan and a half-drawn link don't follow the player to a smaller mountain" {
@@ -110,8 +110,7 @@ test "games that the first version saved carry on where they were" {
   tab.store(:local, "logbook", first_logbook)
   tab.visit("/")
   expect tab.address() == "/?grade=alp&number=1"
-  expect tab.texts(css(".greeting")) == ["Ada, from camp 9"]
-    and tab.texts(css(".ends")) == ["5 ↗ 9"]
+  expect tab.texts(css(".greeting")) == ["Ada, from camp 9"] and drawn(tab) == ["5 ↗ 9"]
   tab.visit("/?grade=hill&number=1")
   expect tab.texts(css(".greeting")) == ["Ada, from camp 6"] and tab.count(css(".earned")) == 3
 }
@@ -157,20 +156,13 @@ test "the page deals the mountains that are pinned" {
 }
 
 test "saved moves that were written by hand still have to keep the rules" {
-  moves = [
+  moves: List<Text> = [
     `{"scout":[]}`, `{"scout":[2]}`, `{"draw":{"from":3,"to":99}}`, `{"draw":{"from":3,"to":8}}`,
     `{"draw":{"from":8,"to":3}}`, `{"erase":99}`, `{"climb":[4,4,4,4]}`, `{"climb":[1]}`,
     `{"climb":[2,3,4]}`, `{"scout":[1]}`, `{"erase":3}`,
   ]
-  tab = open_blank_tab()
-  tab.store(
-    :local,
-    "logbook",
-    `{"entries":[{"id":{"grade":"hill","number":1},"moves":[` + moves.join(",") + `]}]}`,
-  )
-  tab.visit("/?grade=hill&number=1")
-  expect tab.texts(css(".greeting")) == ["Ada, from camp 9"]
-    and tab.texts(css(".ends")) == ["3 ↗ 8"]
+  tab = open_saved_game("hill", moves, address: "/?grade=hill&number=1")
+  expect tab.texts(css(".greeting")) == ["Ada, from camp 9"] and drawn(tab) == ["3 ↗ 8"]
   expect tab.is_visible("Turned back") and camps(tab, ".on-route") == ["1"]
 }
 

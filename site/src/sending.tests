@@ -1,18 +1,10 @@
 // Page tests that whoever is sent takes the list that's shown, while a march is being moved.
-import test_tabs { BrowserTab, css, open_blank_tab, wait }
+import test_tabs { BrowserTab, css, wait }
 
 import ./app
-import ./steps { plan_on_screen, write }
+import ./steps { Hand, let_go, open_touch_screen, plan_on_screen, take_hold, write }
 
 with test_tabs
-
-fn open_tablet() -> BrowserTab {
-  tab = open_blank_tab()
-  tab.add_touch_screen()
-  tab.resize(1180, 820)
-  tab.visit("/")
-  tab
-}
 
 // Each of these leaves the focus somewhere else.
 type Writing = by_keys | by_camps | by_buttons
@@ -25,46 +17,28 @@ fn write_2_and_3(tab: BrowserTab, writing: Writing) {
   }
 }
 
-type Hand = finger | mouse | keys
-
 // A finger lifts a march by resting on it, and a mouse by moving a little.
 fn lift_the_3(tab: BrowserTab, hand: Hand) {
   handle = "Move march of 3"
-  match hand {
-    :finger => tab.finger_down(handle, 15.0, 15.0)
-    :mouse => {
-      tab.point_at(handle, 15.0, 10.0)
-      tab.pointer_down()
-      tab.point_at(handle, 15.0, 20.0)
-    }
-    :keys => tab.press_in(handle, "space")
-  }
-
+  take_hold(tab, hand, handle, 15.0)
+  if hand == :mouse { tab.point_at(handle, 15.0, 25.0) }
   wait(600ms)
 }
 
 fn move_to_the_front(tab: BrowserTab, hand: Hand) {
   match hand {
-    :finger => tab.finger_move(css(".sortable"), 4.0, 15.0)
     :mouse => tab.point_at(css(".sortable"), 4.0, 15.0)
     :keys => tab.press("left")
+    else => tab.finger_move(css(".sortable"), 4.0, 15.0)
   }
 
   expect plan_on_screen(tab) == ["3", "2"]
 }
 
-fn let_go(tab: BrowserTab, hand: Hand) {
-  match hand {
-    :finger => tab.finger_up()
-    :mouse => tab.pointer_up()
-    :keys => tab.press("space")
-  }
-}
-
 fn is_anyone_sent(tab: BrowserTab) -> Bool { tab.stored(:local, "logbook") is not none }
 
 test "the S key sends nobody while a finger holds a march out of its place" {
-  tab = open_tablet()
+  tab = open_touch_screen("/", 1180, 820)
   write_2_and_3(tab, each(Writing.by_keys, :by_camps))
   lift_the_3(tab, :finger)
   move_to_the_front(tab, :finger)
@@ -78,7 +52,7 @@ test "the S key sends nobody while a finger holds a march out of its place" {
 
 test "a scout waits for a march to be dropped, however it's held and however the list was written" {
   set_time_limit(120s)
-  tab = open_tablet()
+  tab = open_touch_screen("/", 1180, 820)
   write_2_and_3(tab, each(Writing.by_keys, :by_camps, :by_buttons))
   hand = each(Hand.finger, :mouse, :keys)
   lift_the_3(tab, hand)
@@ -96,7 +70,7 @@ test "a scout waits for a march to be dropped, however it's held and however the
 // A finger that's already on a march can go on moving it under the question.
 test "the last climber goes only with the list that was asked about, and is still shown" {
   set_time_limit(120s)
-  tab = open_tablet()
+  tab = open_touch_screen("/", 1180, 820)
   write_2_and_3(tab, :by_keys)
   lift_the_3(tab, :finger)
   tab.click("Send the last climber")
@@ -119,7 +93,7 @@ test "the last climber goes only with the list that was asked about, and is stil
 
 test "a march that's held when the player leaves the mountain holds nobody back on the next" {
   set_time_limit(120s)
-  tab = open_tablet()
+  tab = open_touch_screen("/", 1180, 820)
   tab.click("Fell")
   write_2_and_3(tab, :by_keys)
   hand = each(Hand.finger, :mouse, :keys)
