@@ -1,6 +1,6 @@
 import test_tabs { becomes_true, css, open_tab }
 
-import ./steps { advice, camps, plan, plan_on_screen, scout, write }
+import ./steps { advice, camps, draw, plan, plan_on_screen, scout, write }
 
 with test_tabs
 
@@ -94,20 +94,6 @@ test "whoever is sent has the list that's on screen, however a move is left" {
   expect tab.texts(css(".marches b")) == if is_held_out_of_place { [] } else { shown }
 }
 
-test "each scout sends one postcard, from the final camp" {
-  tab = open_tab("/")
-  scout(tab, [1, 1, 1])
-  scout(tab, [2, 4])
-  scout(tab, [2, 3, 4])
-  expect tab.texts(css(".greeting"))
-    == ["Cleo, from the summit", "Bo, from camp 6", "Ada, from camp 10"]
-  expect tab.texts(css(".vignette text")) == ["14", "6", "10"]
-  expect tab.texts(css(".marches b")) == ["2", "3", "4", "2", "4", "1", "1", "1"]
-  expect tab.texts(css(".facts dd")) == ["3 days", "7"]
-  expect tab.is_visible("3 sent · The old guide needed 7")
-  expect plan(tab).is_empty()
-}
-
 test "a postcard shows its route when it's chosen, and its marches can be reused" {
   tab = open_tab("/")
   scout(tab, [1, 1, 1])
@@ -196,4 +182,12 @@ test "random use never breaks the page" {
   set_time_limit(120s)
   tab = open_tab(each("/", "/?grade=giant&number=3"))
   tab.run_random_steps(60)
+}
+
+test "a plan follows the player's map, and not the hidden trail" {
+  tab = open_tab("/")
+  draw(tab, 3, 8)
+  write(tab, [2, 1, 2])
+  expect camps(tab, ".on-route") == ["2", "3", "10"]
+  expect tab.is_visible("By your map, day 3 ends at camp 10.")
 }

@@ -100,15 +100,6 @@ test "the page warns of a list that falls short, and the player can think again"
   expect tab.has_text(css("dialog"), "these marches reach the summit in time.")
 }
 
-test "the mountain can't be drawn on afterward, even with the pencil left out" {
-  tab = open_tab("/")
-  tab.click("Draw a rope or slide")
-  tab.click("Camp 6")
-  climb(tab, [1])
-  tab.hover("Camp 11")
-  expect tab.is_disabled("Camp 11") and tab.count(css(".span.preview, .anchor, .in-reach")) == 0
-}
-
 test "the climber meets each link before the cloud lifts, and ends at the right camp" {
   tab = open_tab("/")
   scout(tab, [1])

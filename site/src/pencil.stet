@@ -56,7 +56,7 @@ pub fn put_away() {
 pub fn pick(camp: Camp) {
   match @state {
     :picking_end(from) if from == camp => @state = :picking_start
-    :picking_end(from) => draw(Link { from, to: camp })
+    :picking_end(from) => draw_or_refuse(Link { from, to: camp })
     else => if can_start_at(camp) { @state = :picking_end(camp) }
   }
 }
@@ -72,7 +72,7 @@ pub fn press(pointer: Int, camp: Camp) {
 pub fn release(pointer: Int, camp: Camp?) {
   if @pressed?.pointer != pointer { return }
   from = @pressed.take()?.camp else return
-  if camp is some(to) and to != from { draw(Link { from, to }) }
+  if camp is some(to) and to != from { draw_or_refuse(Link { from, to }) }
 }
 
 fn can_start_at(camp: Camp) -> Bool {
@@ -83,7 +83,7 @@ fn can_start_at(camp: Camp) -> Bool {
 
 fn refusal(link: Link) -> Refusal? { lines.refusal(play.id.grade, play.game.map, link) }
 
-fn draw(link: Link) {
+fn draw_or_refuse(link: Link) {
   if refusal(link) is some(reason) { return explain(reason) }
 
   // Another tab may have just drawn the rest of a loop.

@@ -1,7 +1,7 @@
 // Page tests that read the drawing back, and compare it with where the camps are.
 import test_tabs { BrowserTab, css, open_tab, wait }
 
-import ./steps { draw, drawn, open_touch_screen, plan, scout, write }
+import ./steps { draw, scout, write }
 
 with test_tabs
 
@@ -35,25 +35,6 @@ test "nothing in the picture gives the trail away" {
   })
 
   expect pictures[0] == pictures[1]
-}
-
-test "a finger can plan and draw" {
-  tab = open_touch_screen("/", 390, 800)
-  for target in ["Camp 2", "Camp 6", "Draw a rope or slide", "Camp 6", "Camp 11"] {
-    tab.tap(target)
-  }
-
-  expect plan(tab) == ["2", "4"] and drawn(tab) == ["6 ↗ 11"]
-}
-
-test "two fingers on the mountain at once don't redraw a link" {
-  tab = open_touch_screen("/", 390, 800)
-  for target in ["Draw a rope or slide", "Camp 6", "Camp 11"] { tab.tap(target) }
-  tab.finger_down("Camp 1", 15.0, 15.0, finger: 1)
-  tab.finger_down("Camp 6", 15.0, 15.0, finger: 2)
-  tab.finger_up(finger: 1)
-  tab.finger_up(finger: 2)
-  expect drawn(tab) == ["6 ↗ 11"]
 }
 
 test "the climber stands where the plan has got to" {

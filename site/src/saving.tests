@@ -5,7 +5,7 @@ import test_tabs { css, open_blank_tab, open_tab }
 import ./app
 import ./logbook { Logbook }
 import ./mountain { Grade, Mountain, MountainId }
-import ./steps { camps, climb, draw, drawn, open_saved_game, plan, scout, set_off, write }
+import ./steps { advice, camps, climb, draw, drawn, open_saved_game, plan, scout, set_off, write }
 
 with test_tabs
 
@@ -208,4 +208,16 @@ test "a shared link gives a friend the same mountain, with none of the postcards
   friend = open_tab("/?{query else ""}", browser: "phone")
   expect friend.is_visible("Fell no. 7 hides 1 rope and 2 slides.")
   expect friend.count(css(".postcard")) == 0
+}
+
+test "lines that were saved before the pencil refused them stay, and can be erased and marked" {
+  tab = open_saved_game("hill", [`{"draw":{"from":1,"to":14}}`, `{"draw":{"from":3,"to":4}}`])
+  expect drawn(tab) == ["1 ↗ 14", "3 ↗ 4"]
+  expect advice(tab)
+    == "Your map must be wrong, since it has a way up in 1 day and the best route takes 3."
+  tab.click("Erase the rope from 1 to 14")
+  draw(tab, 2, 9)
+  draw(tab, 13, 6)
+  climb(tab, [2, 3, 4])
+  expect tab.texts(css(".mark")) == ["right", "wrong", "right"] and tab.count(css(".earned")) == 1
 }
