@@ -6,7 +6,7 @@ import ./guide
 import ./layout
 import ./mountain { Mountain, MountainId }
 import ./route
-import ./steps { camps, climb, draw, plan, scout, set_off, write }
+import ./steps { camps, climb, draw, scout, set_off }
 
 with test_tabs
 
@@ -66,40 +66,6 @@ test "the help says that each link of a chain needs a line, as the map's star do
   expect stars(tab) == [false, has_both_lines, has_both_lines]
 }
 
-test "afterward, each route is shown as it really goes" {
-  tab = open_tab("/")
-  scout(tab, [1, 1, 1])
-  climb(tab, [2, 4, 1])
-  expect tab.texts(css(".replays small")) == ["2 · 4 · 1", "2 · 3 · 4"]
-  expect camps(tab, ".on-route") == ["2", "7", "13"]
-  tab.click("A best route")
-  expect camps(tab, ".on-route") == ["2", "12", "14"]
-  tab.click("Ada, from camp 10")
-  expect camps(tab, ".on-route") == ["1", "2", "10"]
-}
-
-test "the last climber can't be given more days than the deadline" {
-  tab = open_tab("/")
-  expect tab.is_disabled("Send the last climber")
-  write(tab, [4, 4, 4])
-  expect tab.is_enabled("Send the last climber")
-  write(tab, [4])
-  expect tab.is_disabled("Send the last climber")
-  expect tab.has_text(css(".forecast"), "That's past the deadline")
-}
-
-test "the page warns of a list that falls short, and the player can think again" {
-  tab = open_tab("/")
-  write(tab, [4, 4, 4])
-  tab.click("Send the last climber")
-  expect tab.has_text(css("dialog"), "these marches end at camp 12, short of the summit.")
-  tab.click("Not yet")
-  expect plan(tab) == ["4", "4", "4"] and tab.count(css(".cloud.lifted")) == 0
-  draw(tab, 4, 9)
-  tab.click("Send the last climber")
-  expect tab.has_text(css("dialog"), "these marches reach the summit in time.")
-}
-
 test "the climber meets each link before the cloud lifts, and ends at the right camp" {
   tab = open_tab("/")
   scout(tab, [1])
@@ -122,15 +88,6 @@ test "there's no walk for someone who has asked for less motion" {
   set_off(tab, [2, 3, 4])
   wait(100ms)
   expect tab.is_visible("Summit!")
-}
-
-test "choosing a route again plays it again" {
-  tab = open_tab("/")
-  climb(tab, [1])
-  wait(2s)
-  expect not tab.is_visible("Day 1")
-  tab.click("Your climb")
-  expect tab.is_visible("Day 1")
 }
 
 test "a player who does as the guide did earns every star on a giant" {

@@ -64,16 +64,6 @@ test "a finished game leads on to a new mountain" {
   expect tab.address() == "/?grade=fell&number=1"
 }
 
-test "going back while the page asks about the last climber sends nobody" {
-  tab = open_tab("/")
-  tab.click("Fell")
-  write(tab, [1])
-  tab.click("Send the last climber")
-  tab.back()
-  if tab.is_visible("Go for the summit") { tab.click("Go for the summit") }
-  expect tab.is_visible("Send Ada to scout") and tab.stored(:local, "logbook") is none
-}
-
 test "two tabs share one mountain's scouts, and its one last climber" {
   (first, second) = (open_tab("/"), open_tab("/"))
   scout(first, [1])

@@ -1,10 +1,57 @@
-// Page tests that whoever is sent takes the list that's shown, while a march is being moved.
-import test_tabs { BrowserTab, css, wait }
+// Page tests for who may be sent, and with what list.
+import test_tabs { BrowserTab, css, open_tab, wait }
 
 import ./app
-import ./steps { Hand, let_go, open_touch_screen, plan_on_screen, take_hold, write }
+import ./steps {
+  Hand, advice, draw, let_go, open_touch_screen, plan, plan_on_screen, scout, take_hold, write,
+}
 
 with test_tabs
+
+test "a double click sends one scout, and the tenth is the last" {
+  tab = open_tab("/")
+  write(tab, [1])
+  tab.double_click("Send Ada to scout")
+  expect tab.count(css(".postcard")) == 1
+  for _ in 0..9 { scout(tab, [1]) }
+  write(tab, [1])
+  expect tab.is_disabled("No scouts left")
+  expect advice(tab).starts_with("There are no scouts left.")
+}
+
+test "the last climber can't be given more days than the deadline" {
+  tab = open_tab("/")
+  expect tab.is_disabled("Send the last climber")
+  write(tab, [4, 4, 4])
+  expect tab.is_enabled("Send the last climber")
+  write(tab, [4])
+  expect tab.is_disabled("Send the last climber")
+  expect tab.has_text(css(".forecast"), "That's past the deadline")
+}
+
+test "the page warns of a list that falls short, and the player can think again" {
+  tab = open_tab("/")
+  write(tab, [4, 4, 4])
+  tab.click("Send the last climber")
+  expect tab.has_text(css("dialog"), "these marches end at camp 12, short of the summit.")
+  tab.click("Not yet")
+  expect plan(tab) == ["4", "4", "4"] and tab.count(css(".cloud.lifted")) == 0
+  draw(tab, 4, 9)
+  tab.click("Send the last climber")
+  expect tab.has_text(css("dialog"), "these marches reach the summit in time.")
+}
+
+test "going back while the page asks about the last climber sends nobody" {
+  tab = open_tab("/")
+  tab.click("Fell")
+  write(tab, [1])
+  tab.click("Send the last climber")
+  tab.back()
+  if tab.is_visible("Go for the summit") { tab.click("Go for the summit") }
+  expect tab.is_visible("Send Ada to scout") and tab.stored(:local, "logbook") is none
+}
+
+// Whoever is sent takes the list that's shown, even while a march is being moved.
 
 // Each of these leaves the focus somewhere else.
 type Writing = by_keys | by_camps | by_buttons
@@ -36,6 +83,41 @@ fn move_to_the_front(tab: BrowserTab, hand: Hand) {
 }
 
 fn is_anyone_sent(tab: BrowserTab) -> Bool { tab.stored(:local, "logbook") is not none }
+
+test "no scout leaves with the old order, while the keys are moving a march" {
+  tab = open_tab("/")
+  write(tab, [2, 3])
+  tab.press_in("Move march of 3", "space")
+  tab.press("left")
+  tab.press("s")
+  expect tab.count(css(".postcard")) == 0
+  tab.press("space")
+  tab.press("s")
+  expect tab.texts(css(".marches b")) == ["3", "2"]
+}
+
+test "whoever is sent has the list that's on screen, however a move is left" {
+  set_time_limit(120s)
+  tab = open_tab("/")
+  write(tab, [2, 3])
+  tab.press_in("Move march of 3", "space")
+  tab.press("left")
+  last_key = each("", "right", "space", "escape")
+  if last_key != "" { tab.press(last_key) }
+
+  shown = plan_on_screen(tab)
+  is_held_out_of_place = last_key == ""
+  expect tab.is_disabled("Send the last climber") == is_held_out_of_place
+  if each(true, false) {
+    tab.press("s")
+  } else {
+    tab.hover("Send Ada to scout")
+    tab.pointer_down()
+    tab.pointer_up()
+  }
+
+  expect tab.texts(css(".marches b")) == if is_held_out_of_place { [] } else { shown }
+}
 
 test "the S key sends nobody while a finger holds a march out of its place" {
   tab = open_touch_screen("/", 1180, 820)
