@@ -89,6 +89,7 @@ test "nothing on the page gives the trail away" {
   on_both(twins, tab => scout(tab, marches))
   on_both(twins, tab => { _ = ask(tab) })
   expect_same_elements(twins)
+  expect twins.all(twin => twin.tab.count(css(".span")) == 0)
 
   // The map is made true of one mountain, and so is wrong about the other.
   for link in trails[0].links() { on_both(twins, tab => draw(tab, link.from, link.to)) }

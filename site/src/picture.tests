@@ -1,7 +1,7 @@
 // Page tests that read the drawing back, and compare it with where the camps are.
 import test_tabs { BrowserTab, css, open_tab, wait }
 
-import ./steps { draw, scout, write }
+import ./steps { draw, write }
 
 with test_tabs
 
@@ -23,18 +23,6 @@ test "links and marches are drawn between the right camps" {
   expect joins(tab, ".rope .body", 3, 8) and joins(tab, ".slide .body", 12, 5)
   expect joins(tab, ".trail + .route", 0, 3) and joins(tab, ".route + .route", 8, 10)
   expect joins(tab, ".trail", 0, 14)
-}
-
-// Hills 1 and 2 have different trails, and both are quiet at camps 1 and 4.
-test "nothing in the picture gives the trail away" {
-  pictures = [1, 2].map(number => {
-    tab = open_tab("/?grade=hill&number={number}")
-    scout(tab, [1, 3])
-    expect tab.count(css(".span")) == 0
-    List.filled_by(15, camp => tab.attribute("Camp {camp}", "class"))
-  })
-
-  expect pictures[0] == pictures[1]
 }
 
 test "the climber stands where the plan has got to" {
