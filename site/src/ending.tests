@@ -29,6 +29,23 @@ test "the climber meets each link before the cloud lifts, and ends at the right 
     == "translate({layout.camp_point(:hill, 7).svg()})"
 }
 
+test "the keys do nothing during the walk, and leaving the mountain ends it" {
+  tab = open_tab("/")
+  set_off(tab, [2, 4, 1])
+  for key in ["1", "d", "s"] { tab.press(key) }
+  expect not tab.is_visible("Stop drawing") and tab.count(css(".drawing")) == 0
+  expect tab.texts(css(".facts dd")) == ["3 days", "10"]
+
+  expect becomes_true(2s, () => tab.is_visible("A rope!"))
+  tab.click("Fell")
+  expect tab.address() == "/?grade=fell&number=1" and tab.is_visible("Daily marches")
+  expect tab.count(css(".cloud:not(.lifted)")) == 1 and tab.count(css(".span")) == 0
+
+  tab.back()
+  expect tab.count(css(".cloud.lifted")) == 1 and tab.is_visible("Turned back")
+  expect tab.is_visible("After 3 days your climber was at camp 7, with 7 camps still to climb.")
+}
+
 test "there's no walk for someone who has asked for less motion" {
   tab = open_tab("/")
   tab.set_reduced_motion(true)
@@ -214,6 +231,21 @@ test "a link that's met in the cloud doesn't bend for one that's still hidden" {
   expect chain.map(name => drawn_curve(tab, name)) == guesses
   tab.click("Skip to the end")
   expect chain.map(name => drawn_curve(tab, name)) != guesses
+}
+
+test "a line that's right takes another way at the ending, if it's crowded" {
+  tab = open_tab("/?grade=giant&number=82")
+  rope = css(".span[aria-label='rope from 5 to 14'] .body")
+  draw(tab, 5, 14)
+  expect tab.attribute(rope, "d") == "M 513.7 710.6 C 443.8 647.9 176.8 703.4 112.6 616.5"
+  climb(tab, [1])
+  expect tab.texts(css(".mark")) == ["right"]
+  expect tab.attribute(rope, "d") == "M 513.7 710.6 C 168.7 557.7 469.0 720.6 112.6 616.5"
+
+  // There's no harder grade to go on to.
+  expect tab.texts(css(".onward a")) == ["Another giant"]
+  tab.click("Another giant")
+  expect tab.address() == "/?grade=giant&number=1"
 }
 
 test "the climber rides a link where it's drawn, in the cloud and afterward" {

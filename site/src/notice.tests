@@ -85,3 +85,22 @@ test "a screen reader is told of a refusal, which leaves the advice and goes by 
   wait(2s)
   expect tab.count(told) == 0
 }
+
+test "a refusal goes at once on Escape or on another mountain, but outlasts the pencil's button" {
+  tab = open_tab("/")
+  for dismiss in ["escape", "Fell"] {
+    tab.click("Camp 9")
+    expect tab.texts(css(notices))
+      == ["A march goes 1 to 4 camps up, and your list has got to base camp."]
+    if dismiss == "escape" { tab.press(dismiss) } else { tab.click(dismiss) }
+    expect tab.count(css(notices)) == 0
+  }
+
+  expect tab.address() == "/?grade=fell&number=1"
+  draw(tab, 9, 10)
+  tab.click("Stop drawing")
+  expect tab.texts(css(notices))
+    == ["A rope or slide is 5 to 10 camps long, and that one would be 1."]
+  wait(6s)
+  expect tab.count(css(notices)) == 0
+}

@@ -41,6 +41,19 @@ test "a link that's left half drawn is forgotten" {
   expect tab.count(css(".span")) == 0 and plan(tab) == ["3"]
 }
 
+test "a start stays picked while a scout is sent" {
+  tab = open_tab("/")
+  tab.click("Draw a rope or slide")
+  tab.click("Camp 2")
+  for key in ["2", "s"] { tab.press(key) }
+  expect tab.is_visible("Ada, from camp 9") and camps(tab, ".anchor") == ["2"]
+  expect camps(tab, ".in-reach") == ["7", "8", "9", "10", "11", "12"]
+  expect advice(tab) == "Now pick where it ends: above camp 2 for a rope, or below for a slide."
+  tab.click("Camp 9")
+  expect drawn(tab) == ["2 ↗ 9"] and tab.is_visible("Draw a rope or slide")
+  expect advice(tab) == "Ada wrote from camp 9, just as your map says."
+}
+
 test "a finger can plan and draw" {
   tab = open_touch_screen("/", 390, 800)
   for target in ["Camp 2", "Camp 6", "Draw a rope or slide", "Camp 6", "Camp 11"] {

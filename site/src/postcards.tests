@@ -49,3 +49,15 @@ test "the help warns that a tick isn't proof, and one more scout shows a false o
   scout(tab, [3])
   expect camps(tab, ".suspect") == ["2", "3"]
 }
+
+test "a postcard from the summit questions its camps, and ticks none of them once it fits" {
+  tab = open_tab("/")
+  scout(tab, [2, 3, 4])
+  expect tab.texts(css(".greeting")) == ["Ada, from the summit"]
+  expect tab.texts(css(".postcard q")) == ["Sunshine at last!"]
+  expect tab.texts(css(".comparison")) == ["5 higher than your map says"]
+  expect camps(tab, ".suspect") == ["2", "5", "9"]
+  draw(tab, 2, 9)
+  expect tab.texts(css(".comparison")) == ["Fits your map"] and tab.count(css(".verdict")) == 0
+  expect advice(tab) == "Ada wrote from the summit, just as your map says."
+}

@@ -18,6 +18,25 @@ test "a postcard shows its route when it's chosen, and its marches can be reused
   expect plan(tab) == ["1", "1", "1"]
 }
 
+test "any change to the list puts the chosen postcard away, and shows the list's own route" {
+  tab = open_tab("/")
+  scout(tab, [1, 1, 1])
+  write(tab, [3, 4])
+  tab.click("Ada, from camp 10")
+  expect camps(tab, ".on-route") == ["1", "2", "3"] and camps(tab, ":has(.envelope)") == ["10"]
+  tab.click("Take one off")
+  expect camps(tab, ".on-route") == ["3"] and tab.count(css(".envelope")) == 0
+
+  tab.click("Ada, from camp 10")
+  tab.click("Clear")
+  expect camps(tab, ".on-route").is_empty()
+
+  write(tab, [3, 4])
+  tab.click("Ada, from camp 10")
+  tab.drag("Move march of 4", "Move march of 3")
+  expect camps(tab, ".on-route") == ["4", "7"] and tab.count(css(".envelope")) == 0
+}
+
 test "afterward, each route is shown as it really goes" {
   tab = open_tab("/")
   scout(tab, [1, 1, 1])
