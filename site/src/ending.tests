@@ -2,9 +2,9 @@
 import test_tabs { BrowserTab, becomes_true, css, open_tab, wait }
 
 import ./app
-import ./guide
 import ./layout { Curve, Point, point }
 import ./mountain { Grade, Mountain, MountainId, last_number }
+import ./par_method
 import ./route
 import ./steps { camps, climb, draw, drawn, scout, set_off }
 import ./trail { Link }
@@ -112,16 +112,17 @@ test "the help says that each link of a chain needs a line, as the map's star do
   expect stars(tab) == [false, has_both_lines, has_both_lines]
 }
 
-test "a player who does as the guide did earns every star on a giant" {
+test "a player who follows the par method earns every star on a giant" {
   set_time_limit(120s)
   trail = Mountain.deal(MountainId { grade: :giant, number: 1 }).trail
-  survey = guide.survey(35, 6, marches => trail.finish(marches)) else panic("the guide gave up")
+  survey =
+    par_method.survey(35, 6, marches => trail.finish(marches)) else panic("the par method gave up")
   tab = open_tab("/?grade=giant&number=1")
   for marches in survey.scouts { scout(tab, marches.map(march => Int(march))) }
   for link in survey.map.links() { draw(tab, link.from, link.to) }
   expect tab.count(css(".comparison.fits")) == 22 and tab.count(css(".suspect")) == 0
 
-  best = route.best_route(survey.map) else panic("the guide's map has no way up")
+  best = route.best_route(survey.map) else panic("the par method's map has no way up")
   climb(tab, best.map(march => Int(march)))
   expect stars(tab) == [true, true, true] and tab.count(css(".mistake")) == 0
 }

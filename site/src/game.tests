@@ -1,6 +1,6 @@
-import ./guide
 import ./lines
 import ./mountain { Grade, last_number }
+import ./par_method
 import ./route
 
 // Hill 1 has a rope from 2 to 9 and a slide from 13 to 6. Its deadline is 3, and its par is 7.
@@ -116,16 +116,16 @@ test "a chain earns the map's star link by link or as one link, but not if it's 
   expect ending?.is_mapped == is_mapped and ending?.mistakes == []
 }
 
-// The guide learns only what the game's own postcards say, and plans the climb on her own map.
+// The par method learns only what the game's own postcards say. The climb is planned on its map.
 test "every mountain can be won with three stars, and two scouts to spare" {
   set_time_limit(120s)
   grade = each(Grade.hill, :fell, :alp, :giant)
   for number in 1..=last_number {
     var game = Game(Mountain.deal(MountainId { grade, number }))
-    survey = guide.survey(grade.summit(), grade.ropes + grade.slides, marches => {
+    survey = par_method.survey(grade.summit(), grade.ropes + grade.slides, marches => {
       expect game.play(:scout(marches))
       game.postcards[game.postcards.size - 1].camp
-    }) else panic("the guide gave up")
+    }) else panic("the par method gave up")
 
     for link in survey.map.links() {
       expect lines.refusal(grade, game.map, link) is none and game.play(:draw(link))

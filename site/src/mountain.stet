@@ -2,7 +2,7 @@
 import json { Json }
 import random { Rng }
 
-import ./guide
+import ./par_method
 import ./route { best_route }
 import ./trail { Camp, Link, March, Trail, longest_march }
 
@@ -24,7 +24,7 @@ pub const last_number = 999
 pub type Number = Int where 1 <= it <= last_number
 pub data MountainId is Json { grade: Grade, number: Number }
 
-// The player always has at least this many scouts more than the guide needed.
+// The player always has at least this many scouts more than the par.
 const spare_scouts = 2
 
 pub const shortest_link = 5
@@ -38,7 +38,7 @@ pub type Mountain {
   pub readonly trail: Trail,
   pub readonly best: List<March>,
   pub readonly deadline: Size,
-  // How many scouts the guide needed to map it.
+  // How many scouts the par method needed to map it.
   pub readonly par: Size,
 }
   // The summit can always be reached in time.
@@ -61,13 +61,14 @@ pub fn Mountain.deal(id: MountainId) -> Mountain {
   }
 }
 
-// This is none unless the summit can be reached, and the guide can map the trail with scouts to
-// spare.
+// This is none unless the summit can be reached, and the par method can map the trail with scouts
+// to spare.
 pub fn Mountain.of(id: MountainId, trail: Trail) -> Mountain? {
   claim if result is some(mountain) { mountain.id == id }
 
   best = try best_route(trail)
-  survey = try guide.survey(trail.summit(), trail.links().size, marches => trail.finish(marches))
+  survey =
+    try par_method.survey(trail.summit(), trail.links().size, marches => trail.finish(marches))
   par = survey.scouts.size
   if not survey.map.acts_like(trail) or par + spare_scouts > id.grade.scouts { return none }
 

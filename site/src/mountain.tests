@@ -24,7 +24,7 @@ test "the summits are where the page says" {
   expect Grade.all.map(grade => grade.summit()) == [14, 20, 27, 35]
 }
 
-test "a trail that's blocked, or that fools the guide, isn't a mountain" {
+test "a trail that's blocked, or that fools the par method, isn't a mountain" {
   id = MountainId { grade: :hill, number: 1 }
   expect Mountain.of(id, trail_with(14, [(5, 1), (6, 1), (7, 1), (8, 1)])) is none
   expect Mountain.of(id, trail_with(14, [(3, 10), (9, 2)])) is none
@@ -47,8 +47,8 @@ test description {
   :giant, 1 => "summit 35, 14>19 21>27 22>12 24>14 25>30 29>21, deadline 7, par 22 of 25"
 }
 
-// Saved games and shared links rely on this. If it fails, a change to the dealing or the guide has
-// given someone's game another mountain or other stars, so don't just copy in the new digest.
+// Saved games and shared links rely on this. If it fails, a change to the dealing or the par method
+// has given someone's game another mountain or other stars, so don't just copy in the new digest.
 test "a grade and a number always deal the same trail, deadline and par" {
   set_time_limit(120s)
   (grade, digest) = each(

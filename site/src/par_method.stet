@@ -1,6 +1,8 @@
-// The old guide, who maps a trail from postcards alone, by a method that anyone could follow. She
-// works upward, sending a scout to sleep in each of the next few camps. If the postcard comes from
-// the wrong place, she halves those camps until only one is left to blame.
+// The method that sets a mountain's par. It maps a trail from postcards alone, in a way that anyone
+// could follow. It works upward, sending a scout to sleep in each of the next few camps. If the
+// postcard comes from the wrong place, it halves those camps until only one is left to blame.
+//
+// The page credits the par to the old guide, but her answers come from counsel.stet.
 import ./route { all_marches }
 import ./trail { Camp, Link, March, Trail, base_camp, longest_list, longest_march }
 
@@ -11,8 +13,8 @@ pub data Survey { map: Trail, scouts: List<List<March>> }
 // A scout who was meant to finish at `aim`, and wrote from `camp`.
 data Stray { aim: Camp, camp: Camp }
 
-// `send` gives a scout's final camp, and is all that the guide learns of the trail. The result is
-// none if she's left without a way forward. Two links that cancel out can fool her, so her map may
+// `send` gives a scout's final camp, and is all that the method learns of the trail. The result is
+// none if it's left without a way forward. Two links that cancel out can fool it, so its map may
 // also be wrong.
 pub fn survey(summit: Camp, link_count: Int, send: fn([March]) -> Camp) -> Survey? {
   var map = Trail(summit), scouts = List<List<March>>()
