@@ -2,20 +2,20 @@ import random { Rng }
 
 import ./game { Game }
 import ./lines
-import ./model { Layout, any_trail, layout_of, possible_trails, settled_on }
+import ./model { PlainTrail, any_trail, plain_trail, possible_trails, settled_on }
 import ./mountain { Grade, Mountain, MountainId, Number, last_number }
 import ./trail { trail_with }
 
 // The question on a grade's first mountain, after these scouts and with these links on the map.
 fn first(grade: Grade, scouts: [List<March>], links: [(Camp, Camp)]) -> Question {
-  hidden = layout_of(Mountain.deal(MountainId { grade, number: 1 }).trail)
+  hidden = plain_trail(Mountain.deal(MountainId { grade, number: 1 }).trail)
   postcards = scouts.map(marches => hidden.postcard(marches))
   Question { grade, postcards, map: trail_with(grade.summit(), links).rests() }
 }
 
 fn leads(from: Camp, to: Camp) -> Answer { :draw(Link { from, to }) }
 
-fn tells_apart(trails: [Layout], marches: [March]) -> Bool {
+fn tells_apart(trails: [PlainTrail], marches: [March]) -> Bool {
   1 <= marches.size <= 12
     and trails.any(trail => trail.final_camp(marches) != trails[0].final_camp(marches))
 }
@@ -68,7 +68,7 @@ test "no list tells trails apart if they differ only behind a wall of slides" {
 }
 
 // Some of the real links, some that go straight to a chain's end, and a few guesses.
-fn any_map(hidden: Layout, edit rng: Rng) -> Trail {
+fn any_map(hidden: PlainTrail, edit rng: Rng) -> Trail {
   summit = hidden.ends.size - 1
   var map = Trail(summit)
   for _ in 0..max(rng.between(-2, 2), 0) {
@@ -83,11 +83,11 @@ fn any_map(hidden: Layout, edit rng: Rng) -> Trail {
   map
 }
 
-fn any_question(grade: Grade, hidden: Layout, edit rng: Rng) -> (Question, Layout) {
+fn any_question(grade: Grade, hidden: PlainTrail, edit rng: Rng) -> (Question, PlainTrail) {
   scouts = min(rng.between(0, grade.scouts + 3), grade.scouts)
   postcards = hidden.any_postcards(scouts, 1, rng.between(1, 12), edit rng)
   map = any_map(hidden, edit rng)
-  (Question { grade, postcards, map: map.rests() }, layout_of(map))
+  (Question { grade, postcards, map: map.rests() }, plain_trail(map))
 }
 
 test "on a hill or a fell, she gives the first answer that applies" (is_fell: Bool, seed: Int) {
@@ -126,7 +126,7 @@ test "on an alp or a giant, all that she says is true" (is_giant: Bool, seed: In
   hidden = any_trail(grade, edit rng)
   (question, map) = any_question(grade, hidden, edit rng)
   study = Study.of(grade, question.postcards, work: 10.pow(rng.between(3, 7)))
-  trails = study.trails.map(layout_of)
+  trails = study.trails.map(plain_trail)
   match answer_from(study, question) {
     :erase(camp) => expect hidden.ends[camp] == camp and map.ends[camp] != camp
     :draw(link) => expect hidden.rest(link.from) == link.to and map.rest(link.from) != link.to

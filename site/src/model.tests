@@ -6,14 +6,14 @@ import ./mountain { Grade }
 import ./trail { March, Trail }
 
 // For each camp, where its link ends, or else the camp itself.
-pub data Layout { ends: List<Int> }
+pub data PlainTrail { ends: List<Int> }
 
-pub fn layout_of(trail: Trail) -> Layout {
-  Layout { ends: List.filled_by(trail.summit() + 1, camp => Int(trail.next(camp))) }
+pub fn plain_trail(trail: Trail) -> PlainTrail {
+  PlainTrail { ends: List.filled_by(trail.summit() + 1, camp => Int(trail.next(camp))) }
 }
 
 // This is -1 if the links go round in a circle.
-pub fn Layout.rest(self, from: Int) -> Int {
+pub fn PlainTrail.rest(self, from: Int) -> Int {
   var camp = from
   for _ in 0..@ends.size {
     if @ends[camp] == camp { return camp }
@@ -23,17 +23,17 @@ pub fn Layout.rest(self, from: Int) -> Int {
   -1
 }
 
-pub fn Layout.final_camp(self, marches: [March]) -> Int {
+pub fn PlainTrail.final_camp(self, marches: [March]) -> Int {
   var camp = 0
   for march in marches { camp = @rest(min(camp + march, @ends.size - 1)) }
   camp
 }
 
-pub fn Layout.gives(self, postcards: [Postcard]) -> Bool {
+pub fn PlainTrail.gives(self, postcards: [Postcard]) -> Bool {
   postcards.all(card => @final_camp(card.marches) == card.camp)
 }
 
-pub fn Layout.suits(self, grade: Grade) -> Bool {
+pub fn PlainTrail.suits(self, grade: Grade) -> Bool {
   summit = grade.summit()
   var ropes = 0, slides = 0
   for from, to in @ends {
@@ -46,14 +46,14 @@ pub fn Layout.suits(self, grade: Grade) -> Bool {
   @ends.size == summit + 1 and (ropes, slides) == (grade.ropes, grade.slides)
 }
 
-fn bare(grade: Grade) -> Layout {
-  Layout { ends: List.filled_by(grade.summit() + 1, camp => camp) }
+fn bare(grade: Grade) -> PlainTrail {
+  PlainTrail { ends: List.filled_by(grade.summit() + 1, camp => camp) }
 }
 
 // Every trail that gives these postcards. There are too many to list on an alp or a giant.
-pub fn possible_trails(grade: Grade, postcards: [Postcard]) -> List<Layout> {
-  var layout = bare(grade), found = List<Layout>()
-  lay_from(1, grade.ropes, grade.slides, edit layout, grade, postcards, edit found)
+pub fn possible_trails(grade: Grade, postcards: [Postcard]) -> List<PlainTrail> {
+  var laid = bare(grade), found = List<PlainTrail>()
+  lay_from(1, grade.ropes, grade.slides, edit laid, grade, postcards, edit found)
   found
 }
 
@@ -61,13 +61,13 @@ fn lay_from(
   lowest: Int,
   ropes: Int,
   slides: Int,
-  edit layout: Layout,
+  edit laid: PlainTrail,
   grade: Grade,
   postcards: [Postcard],
-  edit found: List<Layout>,
+  edit found: List<PlainTrail>,
 ) {
   if ropes + slides == 0 {
-    if layout.suits(grade) and layout.gives(postcards) { found.push(layout) }
+    if laid.suits(grade) and laid.gives(postcards) { found.push(laid) }
     return
   }
 
@@ -75,34 +75,34 @@ fn lay_from(
     for to in max(from - 10, 1)..min(from + 11, grade.summit()) {
       (ropes_left, slides_left) = (ropes - Int(to > from), slides - Int(to < from))
       if (to - from).abs() < 5 or ropes_left < 0 or slides_left < 0 { continue }
-      layout.ends[from] = to
-      lay_from(from + 1, ropes_left, slides_left, edit layout, grade, postcards, edit found)
+      laid.ends[from] = to
+      lay_from(from + 1, ropes_left, slides_left, edit laid, grade, postcards, edit found)
     }
 
-    layout.ends[from] = from
+    laid.ends[from] = from
   }
 }
 
 // Any trail that suits the grade, including those that would never be dealt.
-pub fn any_trail(grade: Grade, edit rng: Rng) -> Layout {
+pub fn any_trail(grade: Grade, edit rng: Rng) -> PlainTrail {
   loop {
-    var layout = bare(grade)
+    var laid = bare(grade)
     for _ in 0..grade.ropes + grade.slides {
       from = rng.between(1, grade.summit() - 1)
       to = from + rng.between(-10, 10)
-      if 0 <= to <= grade.summit() { layout.ends[from] = to }
+      if 0 <= to <= grade.summit() { laid.ends[from] = to }
     }
 
-    if layout.suits(grade) { return layout }
+    if laid.suits(grade) { return laid }
   }
 }
 
-pub fn Layout.postcard(self, marches: [March]) -> Postcard {
+pub fn PlainTrail.postcard(self, marches: [March]) -> Postcard {
   Postcard { marches, camp: @final_camp(marches) }
 }
 
 // The postcards of `count` scouts, who each have from `shortest` to `longest` marches.
-pub fn Layout.any_postcards(
+pub fn PlainTrail.any_postcards(
   self,
   count: Int,
   shortest: Int,
@@ -116,7 +116,7 @@ pub fn Layout.any_postcards(
 }
 
 // For each camp, where a climber ends the night, if that's the same on all of these trails.
-pub fn settled_on(trails: [Layout]) -> List<Int?> {
+pub fn settled_on(trails: [PlainTrail]) -> List<Int?> {
   first = trails[0]
   List.filled_by(first.ends.size, camp => {
     rest = first.rest(camp)

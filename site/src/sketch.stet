@@ -67,7 +67,7 @@ pub spec fn suits(trail: Trail, grade: Grade) -> Bool {
     and range_list(0, most_camps).count(camp => gain(trail, camp) < 0) == grade.slides
 }
 
-// Whether the sketch can be finished as this trail.
+// Whether the sketch can be completed as this trail.
 pub spec fn Sketch.allows(self, trail: Trail) -> Bool {
   trail.summit() == @trail.summit()
     and is_well_laid(trail, @may_chain)
@@ -78,7 +78,8 @@ pub spec fn Sketch.allows(self, trail: Trail) -> Bool {
     }
 }
 
-pub spec fn Sketch.leads_to(self, trail: Trail, clues: [Clue]) -> Bool {
+// The same, with every clue holding on it.
+pub spec fn Sketch.can_become(self, trail: Trail, clues: [Clue]) -> Bool {
   @allows(trail) and every clue in clues { clue.holds_on(trail) }
 }
 
@@ -216,10 +217,10 @@ const work_per_sketch = 50
 
 pub type Finding = found(Trail) | impossible | gave_up
 
-// Looks for a way to finish the sketch, on which every clue holds.
-pub fn Sketch.finish(take self, clues: [Clue], edit effort: Effort) -> Finding {
+// Looks for a way to complete the sketch, on which every clue holds.
+pub fn Sketch.search(take self, clues: [Clue], edit effort: Effort) -> Finding {
   claim if result is :impossible {
-    every trail: Trail { not (old self).leads_to(trail, clues) }
+    every trail: Trail { not (old self).can_become(trail, clues) }
   }
 
   if effort.work_left <= 0 { return :gave_up }
@@ -230,7 +231,7 @@ pub fn Sketch.finish(take self, clues: [Clue], edit effort: Effort) -> Finding {
   spec first = self
   for clue in clues {
     invariant every trail: Trail {
-      if first.leads_to(trail, clues) { @allows(trail) and explains(trail, blames, @open) }
+      if first.can_become(trail, clues) { @allows(trail) and explains(trail, blames, @open) }
     }
 
     effort.work_left -= clue.marches.size + 2
@@ -240,7 +241,7 @@ pub fn Sketch.finish(take self, clues: [Clue], edit effort: Effort) -> Finding {
 
     blame = nights.within(@open)
     prove every trail: Trail {
-      if first.leads_to(trail, clues) { has_link_at(trail, blame) and @links_left() > 0 }
+      if first.can_become(trail, clues) { has_link_at(trail, blame) and @links_left() > 0 }
     } by {
       links_are_counted(trail, @open)
     }
@@ -255,14 +256,14 @@ pub fn Sketch.finish(take self, clues: [Clue], edit effort: Effort) -> Finding {
   // A link begins at one of these, so each is tried in turn and then closed.
   starts = blames.min_by(blame => blame.size()) else copy @open
   prove every trail: Trail {
-    if first.leads_to(trail, clues) { has_link_at(trail, starts.within(@open)) }
+    if first.can_become(trail, clues) { has_link_at(trail, starts.within(@open)) }
   } by {
     links_are_counted(trail, @open)
   }
 
   while pick(starts.within(@open), visited, edit effort) is some(from) {
     invariant every trail: Trail {
-      if first.leads_to(trail, clues) {
+      if first.can_become(trail, clues) {
         @allows(trail)
           and explains(trail, blames, @open)
           and has_link_at(trail, starts.within(@open))
@@ -278,12 +279,12 @@ pub fn Sketch.finish(take self, clues: [Clue], edit effort: Effort) -> Finding {
     }
 
     if can_cover(blames, CampSet().plus(from), @open.minus(from), @links_left() - 1, edit effort) {
-      finding = @finish_from(from, clues, edit effort)
+      finding = @search_from(from, clues, edit effort)
       if finding is not :impossible { return finding }
     }
 
     prove every trail: Trail {
-      if first.leads_to(trail, clues) { gain(trail, from) == 0 }
+      if first.can_become(trail, clues) { gain(trail, from) == 0 }
     }
 
     @close(from)
@@ -297,29 +298,29 @@ spec fn explains(trail: Trail, blames: [CampSet], camps: CampSet) -> Bool {
   every blame in blames { has_link_at(trail, blame.within(camps)) }
 }
 
-// The same, with a link that begins at this camp.
-fn Sketch.finish_from(self, from: Camp, clues: [Clue], edit effort: Effort) -> Finding {
+// Searches with a link that begins at this camp.
+fn Sketch.search_from(self, from: Camp, clues: [Clue], edit effort: Effort) -> Finding {
   claim if result is :impossible and @open.has(from) {
     every trail: Trail {
-      if @leads_to(trail, clues) { gain(trail, from) == 0 }
+      if @can_become(trail, clues) { gain(trail, from) == 0 }
     }
   }
 
   turn = effort.rng.below(gains.size)
   for index in 0..gains.size {
     invariant every trail: Trail {
-      if @leads_to(trail, clues) and @open.has(from) {
+      if @can_become(trail, clues) and @open.has(from) {
         every tried in 0..index { gain(trail, from) != gains[(turn + tried) % gains.size] }
       }
     }
 
     sketch = @with_link(from, from + gains[(turn + index) % gains.size]) else continue
-    finding = sketch.finish(clues, edit effort)
+    finding = sketch.search(clues, edit effort)
     if finding is not :impossible { return finding }
   }
 
   prove every trail: Trail {
-    if @leads_to(trail, clues) and @open.has(from) { gain(trail, from) == 0 }
+    if @can_become(trail, clues) and @open.has(from) { gain(trail, from) == 0 }
   } by {
     if gain(trail, from) != 0 { every_gain_has_its_turn(turn, gain(trail, from)) }
   }

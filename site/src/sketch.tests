@@ -1,20 +1,20 @@
 import random
 
 import ./game { Postcard }
-import ./model { any_trail, layout_of, possible_trails }
+import ./model { any_trail, plain_trail, possible_trails }
 import ./mountain { Mountain, MountainId, last_number }
 
 fn search(grade: Grade, postcards: [Postcard], work: Int, is_wandering: Bool = false) -> Finding {
   clues = postcards.map(card => Clue { from: base_camp, marches: card.marches, camp: card.camp })
   var effort = Effort { work_left: work, rng: random.new(1), is_wandering }
-  Sketch(grade).finish(clues, edit effort)
+  Sketch(grade).search(clues, edit effort)
 }
 
 // The model's words, and the proofs', have to agree on which trails suit a grade.
 fn is_suitable(trail: Trail, grade: Grade) -> Bool {
   tested claim result == suits(trail, grade)
 
-  layout_of(trail).suits(grade)
+  plain_trail(trail).suits(grade)
 }
 
 // The guide is proved right about every possible trail, so all that she states rests on this.
@@ -31,8 +31,8 @@ test "a possible trail is found on any grade" (grade: Grade, seed: Int, may_wand
   is_wandering = may_wander and grade.ropes + grade.slides <= 3
   postcards = any_trail(grade, edit rng).any_postcards(rng.between(0, 6), 1, 5, edit rng)
   expect search(grade, postcards, 100_000_000, is_wandering: is_wandering) is :found(trail)
-    and layout_of(trail).suits(grade)
-    and layout_of(trail).gives(postcards)
+    and plain_trail(trail).suits(grade)
+    and plain_trail(trail).gives(postcards)
 }
 
 test "a search finds nothing just when no trail gives the postcards" (seed: Int) {

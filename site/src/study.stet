@@ -44,7 +44,7 @@ pub spec fn Study.is_true_of(self, trail: Trail) -> Bool {
 }
 
 spec fn Study.admits(self, trail: Trail) -> Bool {
-  @is_true_of(trail) and @start.leads_to(trail, @clues)
+  @is_true_of(trail) and @start.can_become(trail, @clues)
 }
 
 pub fn Study.of(grade: Grade, postcards: [Postcard], work: Int? = none) -> Study {
@@ -208,7 +208,7 @@ fn Study.rules_out(edit self, take sketch: Sketch, suppositions: [Clue], work: I
   claim identical(self, Study { ..old self, trails: @trails, effort: @effort })
   claim if result {
     every trail: Trail {
-      if (old sketch).leads_to(trail, @clues) {
+      if (old sketch).can_become(trail, @clues) {
         any clue in suppositions { not clue.holds_on(trail) }
       }
     }
@@ -216,7 +216,7 @@ fn Study.rules_out(edit self, take sketch: Sketch, suppositions: [Clue], work: I
 
   held_back = max(@effort.work_left - work, 0)
   @effort.work_left -= held_back
-  finding = sketch.finish(suppositions + @clues, edit @effort)
+  finding = sketch.search(suppositions + @clues, edit @effort)
   @effort.work_left += held_back
 
   if finding is :found(trail) { @trails.push(trail) }

@@ -1,4 +1,4 @@
-import ./model { any_trail, layout_of, possible_trails, settled_on }
+import ./model { any_trail, plain_trail, possible_trails, settled_on }
 import ./trail { March }
 
 fn card(marches: List<March>, camp: Camp) -> Postcard { Postcard { marches, camp } }
@@ -38,7 +38,7 @@ test "however soon her patience ends, what she settles is true and her trails ar
   postcards = hidden.any_postcards(rng.between(1, grade.scouts), 1, rng.between(1, 12), edit rng)
   study = Study.of(grade, postcards, work: 10.pow(rng.between(3, 7)))
   for camp, rest in study.rests { expect rest is none or rest == Camp(hidden.rest(camp)) }
-  expect study.trails.map(layout_of).all(trail => trail.suits(grade) and trail.gives(postcards))
+  expect study.trails.map(plain_trail).all(trail => trail.suits(grade) and trail.gives(postcards))
 }
 
 test "she needs no time to read a single march, or one more than another card has" (
