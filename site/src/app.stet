@@ -5,14 +5,15 @@ import widgets/toasts
 import widgets/tooltips
 
 import ./address
+import ./advice { AdviceStrip }
 import ./asking { GuidePanel }
 import ./debrief { Debrief }
 import ./game { Game }
 import ./mountain { Mountain }
 import ./help { Briefing }
 import ./keys
+import ./map_list { MapList }
 import ./masthead { Masthead }
-import ./notes { AdviceStrip, MapNotes }
 import ./notice { Notice }
 import ./pencil
 import ./picture { Picture }
@@ -61,7 +62,7 @@ view Page() {
           <Planner/>
           <GuidePanel/>
         }
-        <MapNotes/>
+        <MapList/>
         if not play.game.postcards.is_empty() {
           <Postcards/>
         } else if not play.game.is_over() {

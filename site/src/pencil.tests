@@ -21,7 +21,7 @@ fn spans(tab: BrowserTab, look: Str) -> List<Text?> {
 }
 
 fn erase_and_put_away(tab: BrowserTab) {
-  if not drawn(tab).is_empty() { tab.click(css(".notes li button")) }
+  if not drawn(tab).is_empty() { tab.click(css(".map-list li button")) }
   tab.press("escape")
 }
 

@@ -1,58 +1,16 @@
-// The links that the player has drawn, and the strip of advice under the mountain.
+// The strip of advice under the mountain, with the button that's beside it.
 import icons { Icon }
 
 import ./evidence
 import ./game { Postcard }
-import ./links
 import ./pencil
 import ./play
 import ./route
-import ./trail { Link }
 import ./words
-
-pub view MapNotes() {
-  live drawn = play.game.map.links()
-  live ropes = @drawn.count(link => link.is_rope())
-
-  <section class="notes" aria-label="Your map">
-    <header>
-      <h2>"Your map"</h2>
-      <p class="tally">
-        "Ropes {@ropes} of {play.id.grade.ropes} · Slides {@drawn.size - @ropes} of {play.id.grade.slides}"
-      </p>
-    </header>
-    if @drawn.is_empty() { <p class="blank">"There's nothing drawn on it."</p> }
-    <ul tabindex="-1">
-      for link in @drawn key link.from { <Chip link={link}/> }
-    </ul>
-  </section>
-}
-
-view Chip(link: Link) {
-  live is_mistake = play.ending?.mistakes.has(link) == true
-
-  <li class.rope={link.is_rope()} class.mistake={@is_mistake}>
-    <span class="ends">"{link.from} {if link.is_rope() { "↗" } else { "↘" }} {link.to}"</span>
-    if play.ending is not none {
-      <small class="mark">
-        {if @is_mistake { "wrong" } else { "right" }}
-      </small>
-    } else {
-      <button
-        class="plain"
-        aria-label="Erase the {links.describe(link)}"
-        disabled={play.game.is_over()}
-        on.click={_ = play.make(:erase(link.from))}
-      >
-        <Icon name={icons.x}/>
-      </button>
-    }
-  </li>
-}
 
 pub view AdviceStrip() {
   <div class="strip">
-    <p class="advice" role="status">{advice()}</p>
+    <p class="advice" role="status">{about_this_moment()}</p>
     if play.is_climbing {
       <button autofocus on.click={play.lift_cloud()}>"Skip to the end"</button>
     } else if play.ending is none {
@@ -64,7 +22,7 @@ pub view AdviceStrip() {
   </div>
 }
 
-fn advice() -> Text {
+fn about_this_moment() -> Text {
   if play.is_climbing { return "The last climber is on the way." }
   if play.ending is not none {
     return "The cloud has lifted. Choose a route or a postcard, to see where it really went."
