@@ -208,7 +208,8 @@ pub data Ending {
   trail: Trail,
   best: List<March>,
   marches: List<March>,
-  // The links that were drawn, and aren't on the trail.
+  // The drawn links whose end a climber is never carried to from their start. So a line to a
+  // chain's far end isn't one of them. A true map has none, whatever its lines are.
   mistakes: List<Link>,
   has_summited: Bool,
   is_mapped: Bool,
@@ -251,19 +252,6 @@ pub fn Game.ending(self) -> Ending? {
         == (@map.links().has(link)
           and not ending.is_mapped
           and not @mountain.trail.leads_to(link.from, link.to))
-    }
-  }
-
-  // Nobody is told that a real link is wrong, or that a map which earned its star has a mistake.
-  claim if result is some(ending) {
-    (every link in ending.mistakes { @mountain.trail.next(link.from) != link.to })
-      and if ending.is_mapped { ending.mistakes.is_empty() }
-  }
-
-  // Nor is anyone told that a link is right, if their map is wrong and no climber goes that way.
-  claim if result is some(ending) and not ending.is_mapped {
-    every link in @map.links() {
-      ending.mistakes.has(link) or @mountain.trail.leads_to(link.from, link.to)
     }
   }
 
