@@ -28,11 +28,7 @@ fn about_this_moment() -> Text {
     return "The cloud has lifted. Choose a route or a postcard, to see where it really went."
   }
 
-  if pencil.state is :picking_end(camp) {
-    return "Now pick where it ends: above camp {camp} for a rope, or below for a slide."
-  }
-
-  if pencil.is_out { return "Pick the camp where you think it begins." }
+  if pencil.instruction() is some(instruction) { return instruction }
   if play.shown is :postcard(index) and play.shown_postcard is some(postcard) {
     return about_postcard(words.scout_name(index), postcard)
   }

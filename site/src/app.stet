@@ -40,7 +40,9 @@ task follow_address {
   wanted = address.mountain() else play.logbook.resume()
   if address.mountain() is none { router.replace(address.of(wanted)) }
   if wanted != play.id {
+    // A half-drawn line and a refusal both belong to the mountain that's being left.
     pencil.put_away()
+    notice.clear()
     play.open(wanted)
   }
 }

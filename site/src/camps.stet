@@ -8,7 +8,8 @@ import ./trail { Camp, base_camp }
 pub view CampButton(camp: Camp) {
   live is_open = not play.game.is_over()
   live is_next = play.has_room and play.march_to(camp) is not none
-  live is_in_reach = @is_open and if pencil.is_drawing { pencil.lights(camp) } else { @is_next }
+  live light = pencil.light_at(camp)
+  live is_in_reach = if @light is some(light) { light == :lit } else { @is_open and @is_next }
 
   // The keys reach the unlit camps too, to let go of the start or to hear why a line is refused.
   live is_tab_stop = pencil.is_out or @is_in_reach
@@ -22,8 +23,8 @@ pub view CampButton(camp: Camp) {
 
   <g
     class="camp {@verdict.name}"
-    class.drawing={pencil.is_drawing}
-    class.anchor={pencil.is_drawing and pencil.start == camp}
+    class.drawing={@light is not none}
+    class.anchor={@light is some(:start)}
     class.terminus={camp == base_camp or camp == play.summit}
     class.rope-foot={play.known_trail.next(camp) > camp}
     class.slide-top={play.known_trail.next(camp) < camp}

@@ -1,6 +1,7 @@
 // The keyboard's shortcuts.
 import widgets/shortcuts { Command }
 
+import ./notice
 import ./pencil
 import ./play
 import ./trail { March }
@@ -29,6 +30,11 @@ pub fn press(event: KeyEvent) {
     :take_one_off => play.remove_last_march()
     :scout => play.send_scout()
     :draw => pencil.toggle()
-    :stop_drawing => pencil.put_away()
+    :stop_drawing => {
+      pencil.put_away()
+
+      // Escape also dismisses any refusal, whether it's the pencil's or the planner's.
+      notice.clear()
+    }
   }
 }

@@ -17,6 +17,8 @@ pub fn shortest(grade: Grade) -> Size {
 
 pub fn longest(grade: Grade) -> Size { (grade.chains + 1) * longest_link }
 
+pub fn can_start_at(map: Trail, camp: Camp) -> Bool { base_camp < camp < map.summit() }
+
 // The first reason not to draw this line, if there is one.
 pub fn refusal(grade: Grade, map: Trail, line: Link) -> Refusal? {
   spec span = max(line.from, line.to) - min(line.from, line.to)
@@ -38,7 +40,7 @@ pub fn refusal(grade: Grade, map: Trail, line: Link) -> Refusal? {
     result is none
   }
 
-  if not (base_camp < line.from < map.summit()) { return :bad_start }
+  if not can_start_at(map, line.from) { return :bad_start }
   if not (base_camp < line.to < map.summit()) { return :bad_end }
 
   length = (line.to - line.from).abs()

@@ -3,61 +3,73 @@ import ./lines { Refusal }
 import ./mountain { longest_link, shortest_link }
 import ./notice
 import ./play
-import ./trail { Camp, Link, base_camp }
+import ./trail { Camp, Link }
 
-pub type Pencil = put_away | picking_start | picking_end(Camp)
+type Pencil = put_away | picking_start | picking_end(Camp)
 
 // A pointer that has gone down on a camp, and may be dragged to another.
 data Press { pointer: Int, camp: Camp }
 
-pub var state = Pencil.put_away
+// How a camp looks while a line is being drawn.
+pub type Light = start | lit | unlit
+
+var state = Pencil.put_away
 var pressed: Press? = none
 var hovered: Camp? = none
 
+// While the pencil is out, choosing a camp picks it, and doesn't write a march.
 pub live is_out = @state != :put_away and not play.game.is_over()
-live picked = if @is_out and @state is :picking_end(camp) { some(camp) } else { none }
 
-// A drag draws from its own camp, whichever one was picked before it.
-pub live start = if @pressed is some(held) and @hovered != held.camp {
+// Where the line begins. A drag draws from its own camp, whichever one was picked before it, and
+// even with the pencil put away.
+live start = if @pressed is some(held) and @hovered != held.camp {
   some(held.camp)
+} else if @is_out and @state is :picking_end(camp) {
+  some(camp)
 } else {
-  @picked
+  none
 }
 
-// A drag draws even with the pencil put away.
-pub live is_drawing = @is_out or (@start is not none and not play.game.is_over())
-
 // The link that would be drawn to the camp under the pointer.
-pub live preview = if (@start, @hovered) is (some(from), some(to)) and can_end_at(to) {
+pub live preview = if (@start, @hovered) is (some(from), some(to)) and can_join(from, to) {
   some(Link { from, to })
 } else {
   none
 }
 
-// Whether a line from the start to this camp would be accepted.
-fn can_end_at(camp: Camp) -> Bool {
-  @start is some(from) and refusal(Link { from, to: camp }) is none
+// Every camp is lit until there's a start, and then just those where the line may end. This is none
+// if no line is being drawn.
+pub fn light_at(camp: Camp) -> Light? {
+  if play.game.is_over() { return none }
+  from = @start else return if @is_out { :lit } else { none }
+  if camp == from { return :start }
+  if can_join(from, camp) { :lit } else { :unlit }
 }
 
-// Every camp is lit until there's a start, and then just those where the line may end.
-pub fn lights(camp: Camp) -> Bool { @start is none or can_end_at(camp) }
+// What to pick next, while the pencil is out.
+pub fn instruction() -> Text? {
+  if not @is_out { return none }
+  :picking_end(camp) = @state else return "Pick the camp where you think it begins."
+  "Now pick where it ends: above camp {camp} for a rope, or below for a slide."
+}
 
 pub fn toggle() {
   @state = if @is_out { :put_away } else { :picking_start }
 }
 
+// Unlike `toggle`, this gives up a drag too.
 pub fn put_away() {
   @state = :put_away
   @pressed = none
   @hovered = none
-  notice.clear()
 }
 
 pub fn pick(camp: Camp) {
   match @state {
     :picking_end(from) if from == camp => @state = :picking_start
     :picking_end(from) => draw_or_refuse(Link { from, to: camp })
-    else => if can_start_at(camp) { @state = :picking_end(camp) }
+    _ if lines.can_start_at(play.game.map, camp) => @state = :picking_end(camp)
+    else => explain(:bad_start)
   }
 }
 
@@ -75,11 +87,7 @@ pub fn release(pointer: Int, camp: Camp?) {
   if camp is some(to) and to != from { draw_or_refuse(Link { from, to }) }
 }
 
-fn can_start_at(camp: Camp) -> Bool {
-  is_allowed = base_camp < camp < play.summit
-  if not is_allowed { explain(:bad_start) }
-  is_allowed
-}
+fn can_join(from: Camp, to: Camp) -> Bool { refusal(Link { from, to }) is none }
 
 fn refusal(link: Link) -> Refusal? { lines.refusal(play.id.grade, play.game.map, link) }
 
@@ -87,7 +95,11 @@ fn draw_or_refuse(link: Link) {
   if refusal(link) is some(reason) { return explain(reason) }
 
   // Another tab may have just drawn the rest of a loop.
-  if play.make(:draw(link)) { put_away() } else { explain(:makes_loop) }
+  if not play.make(:draw(link)) { return explain(:makes_loop) }
+  put_away()
+
+  // A refusal that stayed would seem to be about this line.
+  notice.clear()
 }
 
 fn explain(reason: Refusal) {
