@@ -1,6 +1,7 @@
+import ./link_curves
 import ./trail { base_camp, trail_with }
 
-fn on_a_hill(link: Link) -> Curve { layout.link_curve(:hill, link) }
+fn on_a_hill(link: Link) -> Curve { link_curves.alone(:hill, link) }
 
 test "a climb goes from base camp to its final camp with no jumps" (marches: List<March>) {
   trail = trail_with(14, [(2, 9), (9, 5), (13, 6)])

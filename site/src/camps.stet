@@ -1,6 +1,6 @@
 // A camp on the mountain, which is also a button.
 import ./evidence { Verdict }
-import ./layout { camp_point }
+import ./layout { camp_point, camp_radius }
 import ./pencil
 import ./play
 import ./trail { Camp, base_camp }
@@ -45,7 +45,7 @@ pub view CampButton(camp: Camp) {
     on.pointerup={pencil.release(event.id, camp)}
   >
     <circle class="reach" r="30"/>
-    <circle class="disc" r="20"/>
+    <circle class="disc" r={camp_radius}/>
     <text class="camp-number">"{camp}"</text>
     <Badge verdict={@verdict}/>
     if not @days.is_empty() { <text class="day" y="34">"day {@days.join(", ")}"</text> }

@@ -3,6 +3,7 @@ import test_tabs { BrowserTab, becomes_true, css, open_tab, wait }
 
 import ./app
 import ./layout { Curve, Point, point }
+import ./link_curves
 import ./mountain { Grade, Mountain, MountainId, last_number }
 import ./par_method
 import ./route
@@ -282,7 +283,7 @@ test "on no mountain is a real link mostly hidden by others, or drawn through a 
   grade = each(Grade.hill, :fell, :alp, :giant)
   for number in 1..=last_number {
     links = Mountain.deal(MountainId { grade, number }).trail.links()
-    curves = layout.link_curves(grade, links).values()
+    curves = link_curves.together_at_ending(grade, links).values()
     hidden =
       List.filled_by(links.size, index => index).filter(index => hidden_share(curves, index) >= 0.5)
     expect (number, hidden.map(index => links[index])) == (number, [])

@@ -1,15 +1,16 @@
 // The drawings of ropes and slides.
 import ./layout { Curve }
+import ./link_curves
 import ./play
 import ./trail { Link }
 
 pub type Look = guess | preview | real | mistaken
 
-// Links that make room for each other would give each other away, so they wait for the ending.
-live real_curves = layout.link_curves(play.id.grade, play.ending?.trail.links() else [])
+// This is empty until the cloud has lifted.
+live real_curves = link_curves.together_at_ending(play.id.grade, play.ending?.trail.links() else [])
 
 pub fn curve_of(link: Link) -> Curve {
-  @real_curves.get(link) else layout.link_curve(play.id.grade, link)
+  @real_curves.get(link) else link_curves.alone(play.id.grade, link)
 }
 
 pub view LinkDrawing(link: Link, look: Look) {
