@@ -1,6 +1,7 @@
 // The strip of advice under the mountain, with the button that's beside it.
 import icons { Icon }
 
+import ./cloud
 import ./evidence
 import ./game { Postcard }
 import ./pencil
@@ -11,9 +12,9 @@ import ./words
 pub view AdviceStrip() {
   <div class="strip">
     <p class="advice" role="status">{about_this_moment()}</p>
-    if play.is_climbing {
-      <button autofocus on.click={play.lift_cloud()}>"Skip to the end"</button>
-    } else if play.ending is none {
+    if cloud.is_climbing {
+      <button autofocus on.click={cloud.end_walk()}>"Skip to the end"</button>
+    } else if cloud.ending is none {
       <button class="pencil" on.click={pencil.toggle()}>
         <Icon name={icons.pencil}/>
         if pencil.is_out { "Stop drawing" } else { "Draw a rope or slide" }
@@ -23,8 +24,8 @@ pub view AdviceStrip() {
 }
 
 fn about_this_moment() -> Text {
-  if play.is_climbing { return "The last climber is on the way." }
-  if play.ending is not none {
+  if cloud.is_climbing { return "The last climber is on the way." }
+  if cloud.ending is not none {
     return "The cloud has lifted. Choose a route or a postcard, to see where it really went."
   }
 

@@ -7,6 +7,8 @@ import widgets/tooltips
 import ./address
 import ./advice { AdviceStrip }
 import ./asking { GuidePanel }
+import ./climber
+import ./cloud
 import ./debrief { Debrief }
 import ./game { Game }
 import ./mountain { Mountain }
@@ -29,6 +31,9 @@ const config = site.Config { wasm: ["site/src/counsel"] }
 // to see what would happen.
 claim never uses Mountain.deal except [play.mountain]
 claim never uses Game.play except [play.saved_game, play.make]
+
+// The ending holds the trail, so the views get it from cloud.stet, once the cloud has lifted.
+claim never uses Game.ending except [cloud.ending_once_lifted, climber.Climber, play.make]
 
 // The page saves only by making a move.
 claim never uses Storage.set except [play.make]
@@ -54,9 +59,9 @@ view Page() {
     <main class="game" key={play.id}>
       <section class="stage" id="stage"><Signpost/><Picture/><Notice/><AdviceStrip/></section>
       <div class="desk">
-        if play.ending is some(ending) {
+        if cloud.ending is some(ending) {
           <Debrief ending={ending}/>
-        } else if play.is_climbing {
+        } else if cloud.is_climbing {
           <section class="waiting">
             <h2>"Into the cloud…"</h2><p>"Everyone at base camp is holding their breath."</p>
           </section>

@@ -1,4 +1,5 @@
 // A camp on the mountain, which is also a button.
+import ./cloud
 import ./evidence { Verdict }
 import ./layout { camp_point, camp_radius }
 import ./pencil
@@ -26,8 +27,8 @@ pub view CampButton(camp: Camp) {
     class.drawing={@light is not none}
     class.anchor={@light is some(:start)}
     class.terminus={camp == base_camp or camp == play.summit}
-    class.rope-foot={play.known_trail.next(camp) > camp}
-    class.slide-top={play.known_trail.next(camp) < camp}
+    class.rope-foot={cloud.known_trail.next(camp) > camp}
+    class.slide-top={cloud.known_trail.next(camp) < camp}
     class.in-reach={@is_in_reach}
     class.on-route={not @days.is_empty()}
     transform="translate({camp_point(play.id.grade, camp).svg()})"

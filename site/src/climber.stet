@@ -1,11 +1,21 @@
 // The little climber, who marks the end of the plan and acts out the real climbs.
 import ./ascent { Leg }
+import ./cloud
 import ./layout
 import ./links
 import ./play
 import ./trail { March, Trail }
 
-pub view Planning() {
+pub view Climber() {
+  // The last climber walks on the real trail before the cloud lifts, so `cloud.ending` is too late.
+  if play.game.ending() is some(ending) {
+    <Climbing key={play.showings} trail={ending.trail} marches={play.shown_marches()}/>
+  } else if play.shown == :plan {
+    <Planning/>
+  }
+}
+
+view Planning() {
   live at = layout.camp_point(play.id.grade, play.plan_end)
 
   <g class="climber planning" style.translate="{@at.x}px {@at.y}px">
@@ -13,14 +23,14 @@ pub view Planning() {
   </g>
 }
 
-pub view Climbing(trail: Trail, marches: List<March>) {
+view Climbing(trail: Trail, marches: List<March>) {
   live legs = ascent.legs(play.id.grade, trail, marches, links.curve_of)
   var seconds = 0.0
   live progress = ascent.progress(@legs, @seconds)
   live is_done = @seconds >= ascent.duration(@legs)
 
   task walk {
-    is_last_climb = play.is_climbing
+    is_last_climb = cloud.is_climbing
     is_still = Window.matches_media("(prefers-reduced-motion: reduce)")
     var last_frame = await Window.next_frame()
     while not @is_done and not is_still {
@@ -29,14 +39,14 @@ pub view Climbing(trail: Trail, marches: List<March>) {
       // A hidden tab gets no frames, so a long gap counts as a short one.
       @seconds += min(frame - last_frame, 100.0) / 1000.0
       last_frame = frame
-      if @progress is some(now) and @legs[now.index].motion is :carried(link) { play.meet(link) }
+      if @progress is some(now) and @legs[now.index].motion is :carried(link) { cloud.meet(link) }
 
       // The player has skipped to the end.
-      if is_last_climb and not play.is_climbing { break }
+      if is_last_climb and not cloud.is_climbing { break }
     }
 
     @seconds = ascent.duration(@legs)
-    play.lift_cloud()
+    cloud.end_walk()
   }
 
   now = @progress else return

@@ -19,7 +19,7 @@ pub type Game {
   pub readonly postcards: List<Postcard> = [],
   // The slides and ropes that the player has drawn, rightly or wrongly.
   pub readonly map: Trail,
-  last_climb: List<March>? = none,
+  pub readonly last_climb: List<March>? = none,
   // What the guide has said about these very postcards and this map.
   pub readonly answer: Answer? = none,
   pub readonly paid_answers: List<Answer> = [],

@@ -1,4 +1,5 @@
 // The drawings of ropes and slides.
+import ./cloud
 import ./layout { Curve }
 import ./link_curves
 import ./play
@@ -7,7 +8,8 @@ import ./trail { Link }
 pub type Look = guess | preview | real | mistaken
 
 // This is empty until the cloud has lifted.
-live real_curves = link_curves.together_at_ending(play.id.grade, play.ending?.trail.links() else [])
+live real_curves =
+  link_curves.together_at_ending(play.id.grade, cloud.ending?.trail.links() else [])
 
 pub fn curve_of(link: Link) -> Curve {
   @real_curves.get(link) else link_curves.alone(play.id.grade, link)

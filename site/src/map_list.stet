@@ -1,6 +1,7 @@
 // The list of the lines that the player has drawn on the map.
 import icons { Icon }
 
+import ./cloud
 import ./links
 import ./play
 import ./trail { Link }
@@ -24,11 +25,11 @@ pub view MapList() {
 }
 
 view Chip(link: Link) {
-  live is_mistake = play.ending?.mistakes.has(link) == true
+  live is_mistake = cloud.ending?.mistakes.has(link) == true
 
   <li class.rope={link.is_rope()} class.mistake={@is_mistake}>
     <span class="ends">"{link.from} {if link.is_rope() { "↗" } else { "↘" }} {link.to}"</span>
-    if play.ending is not none {
+    if cloud.ending is not none {
       <small class="mark">
         {if @is_mistake { "wrong" } else { "right" }}
       </small>

@@ -1,7 +1,8 @@
 // The picture of the mountain, with the trail and its camps.
 import ./asking
 import ./camps { CampButton }
-import ./climber
+import ./climber { Climber }
+import ./cloud
 import ./layout
 import ./links { LinkDrawing }
 import ./pencil
@@ -23,26 +24,22 @@ pub view Picture() {
     on.pointercancel={pencil.release(event.id, none)}
   >
     <scenery.Landscape id={play.id}/>
-    <scenery.Cloud is_lifted={play.ending is not none}/>
+    <scenery.Cloud is_lifted={cloud.ending is not none}/>
     <path class="trail-bed" d={@trail}/>
     <path class="trail" d={@trail}/>
     for index, day in play.shown_days key index {
       <path class="route" d={layout.trail_path(@grade, day.start, day.stop)}/>
     }
-    if play.ending is some(ending) {
+    if cloud.ending is some(ending) {
       for link in ending.mistakes key link.from { <LinkDrawing link={link} look={:mistaken}/> }
       for link in ending.trail.links() key link.from { <LinkDrawing link={link} look={:real}/> }
     } else {
       for link in play.game.map.links() key link.from { <LinkDrawing link={link} look={:guess}/> }
-      for link in play.links_met key link.from { <LinkDrawing link={link} look={:real}/> }
+      for link in cloud.links_met key link.from { <LinkDrawing link={link} look={:real}/> }
     }
     if pencil.preview is some(link) { <LinkDrawing link={link} look={:preview}/> }
     <asking.Pointers/>
     for camp in 0..=@grade.summit() { <CampButton camp={camp}/> }
-    if play.game.ending() is some(ending) {
-      <climber.Climbing key={play.showings} trail={ending.trail} marches={play.shown_marches()}/>
-    } else if play.shown == :plan {
-      <climber.Planning/>
-    }
+    <Climber/>
   </svg>
 }

@@ -6,13 +6,14 @@ import widgets/dialog
 import widgets/toasts
 
 import ./address
+import ./cloud
 import ./counsel
 import ./evidence
 import ./game { Game, Move, Question }
 import ./logbook { Logbook }
 import ./mountain { Mountain, MountainId }
 import ./notice
-import ./trail { Camp, Link, March, longest_list, longest_march }
+import ./trail { Camp, March, longest_list, longest_march }
 import ./words
 
 // A march has an id, so that it can be dragged to another day.
@@ -35,10 +36,6 @@ var chosen = Shown.plan
 // This counts the choices, so that choosing a route again plays it again.
 pub var showings = 0
 
-// While the last climber is on the way up, the ending is kept back.
-pub var is_climbing = false
-pub var links_met: List<Link> = []
-
 pub live shown = if @chosen == :plan and @game.is_over() { Shown.last_climb } else { @chosen }
 pub live summit = @id.grade.summit()
 pub live plan = @steps.map(step => step.march)
@@ -58,10 +55,8 @@ pub live is_moving = @board.planned is some(move) and move.from != move.to
 
 pub live shown_postcard = if @shown is :postcard(index) { @game.postcards.get(index) } else { none }
 
-pub live ending = if @is_climbing { none } else { @game.ending() }
-pub live known_trail = @ending?.trail else @game.map
 pub live verdicts = evidence.verdicts(@game.map, @game.postcards)
-pub live shown_days = @known_trail.days(shown_marches())
+pub live shown_days = cloud.known_trail.days(shown_marches())
 
 // An empty logbook stands in for one that can't be read, and would pass for a first visit.
 task report_unreadable {
@@ -81,8 +76,8 @@ pub fn shown_marches() -> List<March> {
   match @shown {
     :plan => @plan
     :postcard(_) => @shown_postcard?.marches else []
-    :last_climb => @game.ending()?.marches else []
-    :best_route => @ending?.best else []
+    :last_climb => @game.last_climb else []
+    :best_route => cloud.ending?.best else []
   }
 }
 
@@ -90,7 +85,7 @@ pub fn open(wanted: MountainId) {
   ask_guide.stop()
   @id = wanted
   set_plan([])
-  lift_cloud()
+  cloud.end_walk()
 }
 
 // Returns false if the rules refuse the move, or if it answers a question that's out of date.
@@ -186,18 +181,8 @@ pub action send_last_climber() {
   if not make(:climb(marches)) { return }
   @steps = []
   @chosen = :last_climb
-  @is_climbing = true
+  cloud.begin_walk()
   Window.scroll_into_view("stage")
-}
-
-// A link shows through the cloud once the last climber has met it.
-pub fn meet(link: Link) {
-  if @is_climbing and not @links_met.has(link) { @links_met.push(link) }
-}
-
-pub fn lift_cloud() {
-  @is_climbing = false
-  @links_met = []
 }
 
 fn last_warning() -> Text {
@@ -212,7 +197,7 @@ fn last_warning() -> Text {
 
 // Choosing the postcard that's already shown goes back to the plan.
 pub fn show(route: Shown) {
-  if @is_climbing { return }
+  if cloud.is_climbing { return }
   @chosen = if @shown == route and not @game.is_over() { :plan } else { route }
   @showings += 1
   Window.scroll_into_view("stage")
