@@ -7,6 +7,7 @@ import ./game { Postcard }
 import ./pencil
 import ./play
 import ./route
+import ./shown
 import ./words
 
 pub view AdviceStrip() {
@@ -30,7 +31,7 @@ fn about_this_moment() -> Text {
   }
 
   if pencil.instruction() is some(instruction) { return instruction }
-  if play.shown is :postcard(index) and play.shown_postcard is some(postcard) {
+  if shown.route is :postcard(index) and shown.postcard is some(postcard) {
     return about_postcard(words.scout_name(index), postcard)
   }
 

@@ -11,7 +11,7 @@ import ./climber
 import ./cloud
 import ./debrief { Debrief }
 import ./game { Game }
-import ./mountain { Mountain }
+import ./mountain { Mountain, MountainId }
 import ./help { Briefing }
 import ./keys
 import ./map_list { MapList }
@@ -19,6 +19,7 @@ import ./masthead { Masthead }
 import ./notice { Notice }
 import ./pencil
 import ./picture { Picture }
+import ./plan
 import ./planner { Planner }
 import ./play
 import ./postcards { Postcards }
@@ -44,12 +45,17 @@ task follow_address {
 
   wanted = address.mountain() else play.logbook.resume()
   if address.mountain() is none { router.replace(address.of(wanted)) }
-  if wanted != play.id {
-    // A half-drawn line and a refusal both belong to the mountain that's being left.
-    pencil.put_away()
-    notice.clear()
-    play.open(wanted)
-  }
+  if wanted != play.id { go_to(wanted) }
+}
+
+// Whatever was under way belongs to the mountain that's being left, and so does any refusal.
+fn go_to(wanted: MountainId) {
+  pencil.put_away()
+  notice.clear()
+  asking.ask_guide.stop()
+  plan.clear()
+  cloud.end_walk()
+  play.open(wanted)
 }
 
 view Page() {

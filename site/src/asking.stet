@@ -1,9 +1,30 @@
-// The button that asks the old guide, and her answer in words and on the mountain.
+// Asking the old guide, and her answer in words and on the mountain.
 import icons { Icon }
+import worker
+import widgets/toasts
 
 import ./answer { Answer }
+import ./counsel
 import ./layout { camp_point }
+import ./plan
 import ./play
+
+// She thinks in a worker, so play goes on meanwhile. Her answer is shown only from the logbook, so
+// it's never seen without being paid for.
+pub action ask_guide() {
+  skip if running
+
+  if not play.game.can_ask() { return }
+  question = play.game.question()
+  answer = await worker.run(() => counsel.answer(question)) else return toasts.show(
+    "The guide couldn't be reached, so no answer was counted.",
+    kind: :error,
+  )
+
+  if not play.make(:ask(answer), in_answer_to: question) and play.game.can_ask() {
+    toasts.show("Your map or postcards changed while she was thinking, so no answer was counted.")
+  }
+}
 
 pub view GuidePanel() {
   live sent = play.game.postcards.size.with_noun("scout", "scouts")
@@ -11,11 +32,7 @@ pub view GuidePanel() {
 
   <section class="guide" aria-label="The old guide">
     <header>
-      <button
-        aria-describedby="price"
-        aria-busy={play.ask_guide.running}
-        on.click={play.ask_guide()}
-      >
+      <button aria-describedby="price" aria-busy={ask_guide.running} on.click={ask_guide()}>
         <Icon name={icons.compass}/>"Ask the guide"
       </button>
       <p class="taken">"{@sent} sent · {@taken} taken"</p>
@@ -25,9 +42,9 @@ pub view GuidePanel() {
       if play.game.answer is some(answer) {
         <p class="answer">{in_words(answer)}</p>
         if answer is :scout(marches) {
-          <button on.click={play.reuse(marches)}>"Put it in the planner"</button>
+          <button on.click={plan.reuse(marches)}>"Put it in the planner"</button>
         }
-      } else if play.ask_guide.running {
+      } else if ask_guide.running {
         <p class="thinking">"She's reading your postcards…"</p>
       }
     </div>

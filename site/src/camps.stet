@@ -3,12 +3,14 @@ import ./cloud
 import ./evidence { Verdict }
 import ./layout { camp_point, camp_radius }
 import ./pencil
+import ./plan
 import ./play
+import ./shown
 import ./trail { Camp, base_camp }
 
 pub view CampButton(camp: Camp) {
   live is_open = not play.game.is_over()
-  live is_next = play.has_room and play.march_to(camp) is not none
+  live is_next = plan.has_room and plan.march_to(camp) is not none
   live light = pencil.light_at(camp)
   live is_in_reach = if @light is some(light) { light == :lit } else { @is_open and @is_next }
 
@@ -19,7 +21,7 @@ pub view CampButton(camp: Camp) {
 
   fn choose() {
     if not @is_open { return }
-    if pencil.is_out { pencil.pick(camp) } else { play.choose_camp(camp) }
+    if pencil.is_out { pencil.pick(camp) } else { plan.choose_camp(camp) }
   }
 
   <g
@@ -50,14 +52,14 @@ pub view CampButton(camp: Camp) {
     <text class="camp-number">"{camp}"</text>
     <Badge verdict={@verdict}/>
     if not @days.is_empty() { <text class="day" y="34">"day {@days.join(", ")}"</text> }
-    if play.shown_postcard?.camp == camp { <Envelope/> }
+    if shown.postcard?.camp == camp { <Envelope/> }
   </g>
 }
 
 // The days on which the route that's shown has a march that ends here.
 fn days_ending_at(camp: Camp) -> List<Text> {
   var numbers = List<Text>()
-  for index, day in play.shown_days {
+  for index, day in shown.days {
     if day.stop == camp and day.start != camp { numbers.push("{index + 1}") }
   }
 

@@ -3,20 +3,22 @@ import ./ascent { Leg }
 import ./cloud
 import ./layout
 import ./links
+import ./plan
 import ./play
+import ./shown
 import ./trail { March, Trail }
 
 pub view Climber() {
   // The last climber walks on the real trail before the cloud lifts, so `cloud.ending` is too late.
   if play.game.ending() is some(ending) {
-    <Climbing key={play.showings} trail={ending.trail} marches={play.shown_marches()}/>
-  } else if play.shown == :plan {
+    <Climbing key={shown.times_chosen} trail={ending.trail} marches={shown.marches()}/>
+  } else if shown.route == :plan {
     <Planning/>
   }
 }
 
 view Planning() {
-  live at = layout.camp_point(play.id.grade, play.plan_end)
+  live at = layout.camp_point(play.id.grade, plan.end)
 
   <g class="climber planning" style.translate="{@at.x}px {@at.y}px">
     <Figure/>

@@ -5,7 +5,8 @@ import ./address
 import ./game { Ending }
 import ./links
 import ./mountain { Grade }
-import ./play { Shown }
+import ./play
+import ./shown { Shown }
 import ./trail { Link, March }
 import ./words
 
@@ -23,8 +24,8 @@ pub view Debrief(ending: Ending) {
       </Star>
     </ul>
     <div class="replays">
-      <Replay shown={:last_climb} label="Your climb" marches={ending.marches}/>
-      <Replay shown={:best_route} label="A best route" marches={ending.best}/>
+      <Replay route={:last_climb} label="Your climb" marches={ending.marches}/>
+      <Replay route={:best_route} label="A best route" marches={ending.best}/>
     </div>
     <Onward/>
     <RealLinks real={ending.trail.links()}/>
@@ -83,8 +84,8 @@ view Star(is_earned: Bool, children: view()) {
   </li>
 }
 
-view Replay(shown: Shown, label: Str, marches: [March]) {
-  <button aria-label={label} aria-pressed={play.shown == shown} on.click={play.show(shown)}>
+view Replay(route: Shown, label: Str, marches: [March]) {
+  <button aria-label={label} aria-pressed={shown.route == route} on.click={shown.choose(route)}>
     {label}
     <small>{marches.map(march => "{march}").join(" · ")}</small>
   </button>

@@ -3,7 +3,9 @@ import widgets/shortcuts { Command }
 
 import ./notice
 import ./pencil
+import ./plan
 import ./play
+import ./sending
 import ./trail { March }
 
 pub type Shortcut = march(March) | take_one_off | scout | draw | stop_drawing
@@ -26,9 +28,9 @@ pub fn press(event: KeyEvent) {
 
   shortcut = @listener.press(event, commands) else return
   match shortcut {
-    :march(march) => play.add_march(march)
-    :take_one_off => play.remove_last_march()
-    :scout => play.send_scout()
+    :march(march) => plan.add_march(march)
+    :take_one_off => plan.remove_last_march()
+    :scout => sending.send_scout()
     :draw => pencil.toggle()
     :stop_drawing => {
       pencil.put_away()

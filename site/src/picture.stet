@@ -8,6 +8,7 @@ import ./links { LinkDrawing }
 import ./pencil
 import ./play
 import ./scenery
+import ./shown
 import ./trail { base_camp }
 
 pub view Picture() {
@@ -27,7 +28,7 @@ pub view Picture() {
     <scenery.Cloud is_lifted={cloud.ending is not none}/>
     <path class="trail-bed" d={@trail}/>
     <path class="trail" d={@trail}/>
-    for index, day in play.shown_days key index {
+    for index, day in shown.days key index {
       <path class="route" d={layout.trail_path(@grade, day.start, day.stop)}/>
     }
     if cloud.ending is some(ending) {

@@ -2,7 +2,9 @@
 import icons { Icon }
 import extra/sortable
 
+import ./plan
 import ./play
+import ./sending
 import ./trail { longest_march }
 import ./words
 
@@ -12,18 +14,18 @@ pub view Planner() {
     id="planner"
     class="planner"
     aria-label="The list of marches"
-    on.keydown={if play.is_moving { event.stop_propagation() }}
+    on.keydown={if plan.is_moving { event.stop_propagation() }}
   >
     <header>
       <h2>"Daily marches"</h2>
       <button
         class="ghost small"
-        disabled={play.steps.is_empty()}
-        on.click={play.remove_last_march()}
+        disabled={plan.marches.is_empty()}
+        on.click={plan.remove_last_march()}
       >
         <Icon name={icons.delete}/>"Take one off"
       </button>
-      <button class="ghost small" disabled={play.steps.is_empty()} on.click={play.set_plan([])}>
+      <button class="ghost small" disabled={plan.marches.is_empty()} on.click={plan.clear()}>
         "Clear"
       </button>
     </header>
@@ -31,18 +33,18 @@ pub view Planner() {
       for march in 1..=longest_march {
         <button
           aria-label="March {march}"
-          disabled={not play.has_room}
-          on.click={play.add_march(march)}
+          disabled={not plan.has_room}
+          on.click={plan.add_march(march)}
         >
           "+{march}"
         </button>
       }
     </div>
     <div class="itinerary">
-      if play.steps.is_empty() {
+      if plan.marches.is_empty() {
         <p>"Press a number, or a camp on the mountain, for each day's march."</p>
       } else {
-        <sortable.Column board={play.board} index={0} label="Marches">
+        <sortable.Column board={plan.board} index={0} label="Marches">
           view row(step) { <b class="march">"{step.march}"</b> }
         </sortable.Column>
       }
@@ -52,8 +54,8 @@ pub view Planner() {
       <ScoutButton/>
       <button
         class="last-climber"
-        disabled={play.is_moving or not play.game.can_climb(play.plan)}
-        on.click={play.send_last_climber()}
+        disabled={not sending.can_send_last_climber}
+        on.click={sending.send_last_climber()}
       >
         <Icon name={icons.flag}/>"Send the last climber"
       </button>
@@ -62,18 +64,14 @@ pub view Planner() {
 }
 
 fn forecast() -> Text {
-  if play.plan.is_empty() { return "Every climber starts from base camp." }
-  ending = "By your map, day {play.plan.size} ends at {words.place(play.plan_end, play.summit)}."
-  if play.plan.size <= play.game.deadline() { return ending }
+  if plan.marches.is_empty() { return "Every climber starts from base camp." }
+  ending = "By your map, day {plan.marches.size} ends at {words.place(plan.end, play.summit)}."
+  if plan.marches.size <= play.game.deadline() { return ending }
   "{ending} That's past the deadline, so only a scout can go."
 }
 
 view ScoutButton() {
-  <button
-    class="primary"
-    disabled={play.is_moving or not play.game.can_scout(play.plan)}
-    on.click={play.send_scout()}
-  >
+  <button class="primary" disabled={not sending.can_send_scout} on.click={sending.send_scout()}>
     if play.game.scouts_left() == 0 {
       "No scouts left"
     } else {

@@ -2,7 +2,9 @@
 import icons { Icon }
 
 import ./game { Postcard }
+import ./plan
 import ./play
+import ./shown
 import ./trail { Camp }
 import ./words
 
@@ -24,7 +26,7 @@ pub view Postcards() {
 
 view Card(index: Size, postcard: Postcard) {
   live scout = words.scout_name(index)
-  live is_shown = play.shown == :postcard(index)
+  live is_shown = shown.route == :postcard(index)
 
   <li class="postcard" class.selected={@is_shown}>
     <Vignette camp={postcard.camp}/>
@@ -32,7 +34,7 @@ view Card(index: Size, postcard: Postcard) {
       <button
         class="plain greeting"
         aria-pressed={@is_shown}
-        on.click={play.show(:postcard(index))}
+        on.click={shown.choose(:postcard(index))}
       >
         "{@scout}, from {words.place(postcard.camp, play.summit)}"
       </button>
@@ -48,7 +50,7 @@ view Card(index: Size, postcard: Postcard) {
       hidden={play.game.is_over()}
       aria-label="Reuse {@scout}'s marches"
       data-tip="Reuse these marches"
-      on.click={play.reuse(postcard.marches)}
+      on.click={plan.reuse(postcard.marches)}
     >
       <Icon name={icons.repeat}/>
     </button>

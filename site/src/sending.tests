@@ -1,7 +1,6 @@
 // Page tests for who may be sent, and with what list.
 import test_tabs { BrowserTab, css, open_tab, wait }
 
-import ./app
 import ./steps {
   Hand, advice, draw, let_go, open_touch_screen, plan, plan_on_screen, scout, take_hold, write,
 }
