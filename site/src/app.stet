@@ -1,3 +1,4 @@
+// The whole page, and the claims that cover all of it.
 import router
 import site
 import widgets/dialog

@@ -1,6 +1,7 @@
+// Page tests of the page as a whole.
 import test_tabs { becomes_true, css, open_tab }
 
-import ./steps { plan, scout, write }
+import ./steps { camps, draw, plan, scout, set_off, write }
 
 with test_tabs
 
@@ -11,6 +12,31 @@ test "the first mountain has camps 0 to 14, under cloud" {
   expect tab.is_visible("Hill no. 1 hides 1 rope and 1 slide.")
   expect tab.texts(css(".facts dd")) == ["3 days", "10"]
   expect tab.is_disabled("Send Ada to scout")
+}
+
+test "the game in README.md goes just as it says" {
+  tab = open_tab("/")
+  write(tab, [1, 1, 1])
+  tab.click("Send Ada to scout")
+  expect tab.is_visible("Ada, from camp 10") and tab.is_visible("7 higher than your map says")
+  expect camps(tab, ".suspect") == ["1", "2", "3"]
+
+  scout(tab, [2])
+  expect tab.is_visible("Bo, from camp 9")
+  draw(tab, 2, 9)
+  expect tab.texts(css(".comparison")) == ["Fits your map", "Fits your map"]
+
+  write(tab, [2, 4])
+  expect tab.is_visible("By your map, day 2 ends at camp 13.")
+  tab.click("Send Cleo to scout")
+  expect tab.is_visible("Cleo, from camp 6") and camps(tab, ".suspect") == ["13"]
+  draw(tab, 13, 6)
+  expect tab.texts(css(".comparison")) == ["Fits your map", "Fits your map", "Fits your map"]
+
+  set_off(tab, [2, 3, 4])
+  expect becomes_true(9s, () => tab.is_visible("Summit!"))
+  expect tab.count(css(".cloud.lifted")) == 1 and tab.count(css(".earned")) == 3
+  expect tab.is_visible("Do that with 7 scouts or fewer, like the old guide (you sent 3)")
 }
 
 test "the keyboard writes marches, sends scouts and takes out the pencil" {

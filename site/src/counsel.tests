@@ -160,7 +160,7 @@ test "a player who does as she says maps every hill and every fell" {
   for number in 1..=last_number { expect follow_her(grade, number) <= most_scouts }
 }
 
-// README.md reports these numbers.
+// How many scouts each mountain takes. README.md reports the most.
 const alp_scouts = [11, 12, 9, 11, 9, 6, 11, 9, 12, 13, 11, 10, 14, 11, 10, 9, 8, 15, 9, 13]
 
 const giant_scouts = [
